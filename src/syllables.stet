@@ -1,0 +1,99 @@
+// Mandarin's syllables: dividing a listed word's pinyin into them, and writing them with marks.
+import unicode
+import ./letters { Letter, Tone }
+
+pub const max_spelling_size = 6  // As in zhuang.
+
+// Every syllable without its tone, with v for ü. The last line has the interjections that have no
+// vowel, and the r of 哪儿.
+const spellings_text: [u8] = embed "spellings.txt"
+const spellings: Set<List<u8>> = Set.of(spellings_text.words().map(word => copy word))
+
+const vowels = ascii_set("aeiouv")
+
+pub type Spelling = List<u8> where 1 <= it.size <= max_spelling_size
+pub data Syllable { spelling: Spelling, tone: Tone }
+
+// Returns none unless Mandarin has this spelling.
+pub fn Syllable.of(spelling: [u8], tone: Tone) -> Syllable? {
+  if not spellings.has(spelling) { return none }
+  Syllable { spelling: try Spelling.of(copy spelling), tone }
+}
+
+pub table BadReading | message: Str {
+  not_syllables      | "can't be divided into Mandarin syllables"
+  no_tones           | "has no tones: if they're all neutral, write 5 after each syllable"
+}
+
+// Divides a word's pinyin as a textbook's reader would. A syllable with no tone is neutral.
+pub fn parse_reading(text: Str) -> List<Syllable> {
+  written = letters.parse(text)
+  var reading = List<Syllable>(), rest = written[..]
+  while not rest.is_empty() {
+    spelling = first_spelling(rest) else fail BadReading.not_syllables
+    reading.push(Syllable { spelling, tone: tone_of(rest[..spelling.size]) })
+    rest = rest[spelling.size..]
+  }
+
+  // "ma" is how 吗 is written, but "ni hao" has lost its tones.
+  if reading.size > 1 and written.all(letter => letter.tone is none) { fail BadReading.no_tones }
+
+  reading
+}
+
+// Returns the longest syllable that the letters begin with. Pinyin puts an apostrophe before a
+// syllable that begins with a vowel, so fāngàn is fān gàn, and a cut before a vowel is a last
+// resort.
+fn first_spelling(written: [Letter]) -> Spelling? {
+  var last_resort: Spelling? = none
+  for size in reverse 1..min(written.size, max_spelling_size) + 1 {
+    piece = written[..size]
+    spelling = piece.map(letter => letter.ascii)
+    if not spellings.has(spelling) or not can_be_one_syllable(piece) { continue }
+    if size == written.size or piece[size - 1].ends_syllable { return spelling }
+
+    // Otherwise a dropped vowel, as in nhǎo, would pass for an interjection.
+    if spelling.find_in(vowels) is none and spelling != "r".bytes { continue }
+
+    if not vowels.has(written[size].ascii) { return spelling }
+    if last_resort is none { last_resort = spelling }
+  }
+
+  last_resort
+}
+
+// A syllable has no break inside it, and no more than one tone.
+fn can_be_one_syllable(piece: [Letter]) -> Bool {
+  piece[..piece.size - 1].all(letter => not letter.ends_syllable)
+    and piece.count(letter => letter.tone is not none) <= 1
+}
+
+fn tone_of(piece: [Letter]) -> Tone {
+  piece.filter_map(letter => letter.tone).first() else :neutral
+}
+
+// Writes a reading with tone marks, as in "nǐ hǎo". The r of 儿 joins the syllable before it.
+pub fn with_marks(reading: [Syllable]) -> Text {
+  var text = ""
+  for syllable in reading {
+    is_suffix = syllable.spelling == "r".bytes and syllable.tone == :neutral
+    if not text.is_empty() and not is_suffix { text.add(" ") }
+    marked = marked_position(syllable.spelling)
+    for at, letter in syllable.spelling {
+      text.push_char(if letter == 'v' { 'ü' } else { Char(letter) })
+      if at == marked and syllable.tone.mark is some(mark) { text.push_char(mark) }
+    }
+  }
+
+  unicode.nfc(text)
+}
+
+// The mark goes on a, e or o, in that order, or else on the last vowel, or else on m or n.
+fn marked_position(spelling: [u8]) -> Int {
+  spelling.find('a')
+    else spelling.find('e')
+    else spelling.find('o')
+    else spelling.find_last_where(letter => vowels.has(letter))
+    else spelling.find_where(letter => letter != 'h')
+    else panic("h alone isn't a syllable")
+}

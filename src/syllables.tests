@@ -1,0 +1,61 @@
+fn numbered(text: Str) -> Text {
+  parse_reading(text).map(each => "{each.spelling.utf8_lossy()}{each.tone.number}").join(" ")
+}
+
+test "a reading can have marks or digits, with or without spaces" {
+  expect numbered(each("nǐ hǎo", "nǐhǎo", "ni3 hao3", "ni3hao3", "Nǐ hao3")) == "ni3 hao3"
+  expect numbered("Nèiluóbì") == "nei4 luo2 bi4"
+  expect numbered("nǚ'ér") == "nv3 er2"
+}
+
+test "a syllable with no tone is neutral, unless a longer word has no tones at all" {
+  expect numbered("xièxie") == "xie4 xie5"
+  expect numbered("ma") == "ma5"
+  expect numbered("de5 ma5") == "de5 ma5"
+  expect parse_reading("ni hao") fails BadReading.no_tones
+}
+
+test "run-together pinyin is divided by the apostrophe rule" {
+  expect numbered("xiān") == "xian1"
+  expect numbered("Xī'ān") == "xi1 an1"
+  expect numbered("fāngàn") == "fan1 gan4"
+  expect numbered("fāng'àn") == "fang1 an4"
+  expect numbered("Kěnníyà") == "ken3 ni2 ya4"
+  expect numbered("kěnéng") == "ke3 neng2"
+  expect numbered("gèrén") == "ge4 ren2"
+}
+
+test "a missing apostrophe is forgiven where there's no other way to divide" {
+  expect numbered("kěài") == "ke3 ai4"
+  expect numbered(each("xīān", "xīān'", "xīān ")) == "xi1 an1"
+  expect numbered("hǎo4") == "ha3 o4"  // Two tones are never one syllable.
+  expect numbered("xǐài") == "xi3 ai4"
+  expect numbered(each("jīè", "jīè ")) == "ji1 e4"
+}
+
+test "the r of 儿 and an interjection are syllables" {
+  expect numbered("nǎr") == "na3 r5"
+  expect numbered("yìdiǎnr") == "yi4 dian3 r5"
+  expect numbered("gērmen") == "ge1 r5 men5"
+  expect numbered("èr") == "er4"
+  expect numbered("ǹg") == "ng4"
+}
+
+test "a misspelled syllable is refused" {
+  expect parse_reading(each("hǎoo'x", "nhǎo", "bv3", "shong1", "i1")) fails BadReading.not_syllables
+}
+
+test "marks go where a textbook puts them" {
+  expect with_marks(parse_reading("hao3 xie4 gou3 duo1 liu4 gui4 lv4 nve4 ma5 ng2 hm4"))
+    == "hǎo xiè gǒu duō liù guì lǜ nüè ma ńg hm̀"
+  expect with_marks(parse_reading("yi4 dian3 r5")) == "yì diǎnr"
+}
+
+test "every syllable reads back from its marks" {
+  for spelling in spellings {
+    for tone in Tone.all {
+      syllable = Syllable.of(spelling, tone) else panic("it's in the list")
+      expect parse_reading(with_marks([syllable])) == [syllable]
+    }
+  }
+}
