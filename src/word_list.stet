@@ -1,0 +1,105 @@
+// Reads a teacher's word list: a spreadsheet saved as CSV or TSV, whose first row names the
+// columns.
+import csv
+import unicode
+import ./letters { NotPinyin }
+import ./syllables { BadReading, Syllable }
+import ./words { Entry, Lesson }
+
+pub data Mistake { line: Int, message: Text }
+
+type BadRow { message: Text }
+
+// Where the columns are. Any others, such as a translation, are ignored.
+type Columns { word: Int, pinyin: Int, lesson: Int }
+
+// Adds the list's good rows to `entries`. Returns a mistake for each of the others, so that the
+// teacher can mend them all at once.
+pub fn read_into(edit entries: List<Entry>, text: Str) -> List<Mistake> {
+  var mistakes = List<Mistake>(), reader = csv.reader(text, csv.guess_separator(text))
+  var columns: Columns? = none
+  loop {
+    has_row = reader.next() catch e {
+      return mistakes + [Mistake { line: e.line, message: "{e.kind.message()}" }]
+    }
+
+    if not has_row { break }
+    cells = reader.row.map(cell => Text(unicode.trim(cell)))
+    if cells.all(cell => cell.is_empty()) { continue }
+
+    if columns is some(known) {
+      position = u32.of(entries.size) else panic("2^32 entries don't fit in memory")
+      entries.push(parse_row(cells, known, position)) catch e {
+        mistakes.push(Mistake { line: reader.line, message: e.message })
+      }
+    } else {
+      columns = parse_header(cells) catch e {
+        return [Mistake { line: reader.line, message: e.message }]
+      }
+    }
+  }
+
+  if columns is none { return [Mistake { line: 1, message: "the list is empty" }] }
+  mistakes
+}
+
+fn parse_header(cells: [Text]) -> Columns {
+  Columns {
+    word: find_column(cells, "word"),
+    pinyin: find_column(cells, "pinyin"),
+    lesson: find_column(cells, "lesson"),
+  }
+}
+
+fn find_column(cells: [Text], name: Str) -> Int {
+  if cells.count(cell => cell.equals_no_case_ascii(name)) > 1 {
+    fail BadRow { message: "more than one column is named {name}" }
+  }
+
+  cells.find_where(cell => cell.equals_no_case_ascii(name))
+    else fail BadRow { message: "the first row has to name the columns word, pinyin and lesson" }
+}
+
+fn parse_row(cells: [Text], columns: Columns, position: u32) -> Entry {
+  word = required_cell(cells, columns.word, "word")
+  characters = parse_word(word)
+  reading = parse_pinyin(required_cell(cells, columns.pinyin, "pinyin"))
+  lesson = parse_lesson(required_cell(cells, columns.lesson, "lesson"))
+  if characters.size != reading.size {
+    has = characters.size.with_noun("character", "characters")
+    needs = reading.size.with_noun("syllable", "syllables")
+    fail BadRow { message: "{word} has {has}, but {syllables.with_marks(reading)} has {needs}" }
+  }
+
+  Entry { characters, reading, lesson, position }
+}
+
+fn required_cell(cells: [Text], column: Int, name: Str) -> Str {
+  if cells.get(column) is some(cell) and not cell.is_empty() { return cell }
+  fail BadRow { message: "the {name} is missing" }
+}
+
+fn parse_word(word: Str) -> List<Char> {
+  characters = word.char_list()
+  if characters.any(character => unicode.script(character) != :han) {
+    fail BadRow { message: "the word \"{word}\" has something other than Chinese characters" }
+  }
+
+  characters
+}
+
+fn parse_pinyin(pinyin: Str) -> List<Syllable> {
+  syllables.parse_reading(pinyin) catch e {
+    reason = match e {
+      NotPinyin(problem) => problem.message
+      BadReading(problem) => problem.message
+    }
+
+    fail BadRow { message: "the pinyin \"{pinyin}\" {reason}" }
+  }
+}
+
+fn parse_lesson(lesson: Str) -> Lesson {
+  if lesson.parse_digits(10) is some(number) and u32.of(number) is some(valid) { return valid }
+  fail BadRow { message: "the lesson \"{lesson}\" isn't a whole number from 0 to 4294967295" }
+}

@@ -1,0 +1,30 @@
+// The words that a class learns.
+import ./syllables { Syllable }
+
+pub type Lesson = u32
+
+// A word with one of its readings. A word that's read in two ways has two entries.
+pub data Entry {
+  characters: List<Char>,
+  reading: List<Syllable>,
+  lesson: Lesson,
+  position: u32,  // Where it came in the teacher's lists, counting from 0.
+} where characters.size == reading.size
+
+pub fn Entry.word(self) -> Text {
+  var text = ""
+  for character in @characters { text.push_char(character) }
+  text
+}
+
+// Keeps one entry for each reading of each word: the first of those with the earliest lesson.
+pub fn without_repeats(entries: [Entry]) -> List<Entry> {
+  var earliest = Map<(List<Char>, List<Syllable>), Entry>()
+  for entry in entries {
+    key = (entry.characters, entry.reading)
+    if earliest.get(key) is some(kept) and kept.lesson <= entry.lesson { continue }
+    earliest[key] = entry
+  }
+
+  earliest.values()
+}

@@ -1,0 +1,12 @@
+import ./samples { entries_of, row_of }
+
+test "a repeated word counts from its earliest lesson, wherever that is in the list" {
+  entries = entries_of(["好,hǎo,5", "好,hao3,2", "好,hǎo,2", "好,hǎo,7"])
+  expect without_repeats(entries) == [entries[1]]
+}
+
+test "another reading, or another word with the same reading, isn't a repeat" {
+  rows = ["好,hǎo,1", "好,hào,9", "他,tā,1", "她,tā,1"]
+  expect without_repeats(entries_of(rows)).map(entry => row_of(entry))
+    == ["好,hǎo,1", "好,hào,9", "他,tā,1", "她,tā,1"]
+}
