@@ -64,6 +64,8 @@ fn first_spelling(written: [Letter]) -> Spelling? {
 
 // A syllable has no break inside it, and no more than one tone.
 fn can_be_one_syllable(piece: [Letter]) -> Bool {
+  require not piece.is_empty()
+
   piece[..piece.size - 1].all(letter => not letter.ends_syllable)
     and piece.count(letter => letter.tone is not none) <= 1
 }
@@ -90,10 +92,9 @@ pub fn with_marks(reading: [Syllable]) -> Text {
 
 // The mark goes on a, e or o, in that order, or else on the last vowel, or else on m or n.
 fn marked_position(spelling: [u8]) -> Int {
-  spelling.find('a')
+  vowel = spelling.find('a')
     else spelling.find('e')
     else spelling.find('o')
     else spelling.find_last_where(letter => vowels.has(letter))
-    else spelling.find_where(letter => letter != 'h')
-    else panic("h alone isn't a syllable")
+  vowel else if spelling.starts_with("h") { 1 } else { 0 }
 }
