@@ -1,0 +1,120 @@
+import ./encoder
+import ./samples { Pitch, Week, Word, entries_from, entries_of }
+
+fn offered(entries: [Entry], typed: Str, lesson: Lesson) -> List<Offer> {
+  file = encoder.encode(words.without_repeats(entries))
+  look_up(dictionary.open(file), letters.parse(typed), lesson)
+}
+
+fn words_offered(rows: [Str], typed: Str, lesson: Lesson) -> Text {
+  offered(entries_of(rows), typed, lesson).map(offer => offer.entry.word()).join(" ")
+}
+
+test "complete spellings come first, even from a later lesson" {
+  rows = ["下安哪,xià ān nǎ,1", "喜爱你,xǐ ài nǐ,1", "下年,xià nián,2", "西安,xī ān,9", "先,xiān,8"]
+  expect words_offered(rows, "xian", 9) == "先 西安 下年 喜爱你"
+  expect words_offered(rows, "xian", 8) == "先 下年 喜爱你"
+  expect words_offered(rows, "xian", 0) == ""
+}
+
+test "ties go to the earlier lesson, and then to the teacher's order" {
+  expect words_offered(["它,tā,2", "她,tā,1", "塔,tǎ,1", "他,tā,1"], "ta", 2) == "她 塔 他 它"
+}
+
+test "a reading that's taught later isn't offered early for a character that's known" {
+  rows = ["长,cháng,1", "长,zhǎng,5"]
+  expect words_offered(rows, "zhang", 4) == ""
+  expect words_offered(rows, each("chang", "zhang"), 5) == "长"
+}
+
+// The model tries every way to cut the typed text, and shares no code with the program.
+
+// Returns the number of initials in each way that the text can be typed for these parts.
+fn model_divisions(typed: Str, parts: [samples.Part]) -> List<Int> {
+  part = parts.first() else return if typed.is_empty() { [0] } else { [] }
+  full = part.sound.name
+  var forms: List<(Text, Int)> = [(full, 0)]
+  if full.size > 1 { forms.push((full[..1], 1)) }
+  if full.starts_with("zh") { forms.push(("zh", 1)) }
+
+  var counts = List<Int>()
+  for (form, cost) in forms {
+    for ending in ["", "'", "{part.pitch}"] {
+      if typed.strip_prefix(form + ending) is some(rest) {
+        counts.extend(model_divisions(rest, parts[1..]).map(count => count + cost))
+      }
+    }
+  }
+
+  counts
+}
+
+// Returns each offer's initials, lesson and position, in order.
+fn model(listed: [Word], typed: Str, lesson: Int) -> List<(Int, Int, Int)> {
+  var found = List<(Int, Int, Int)>()
+  for position, word in listed {
+    is_repeat = listed[..position].any(
+      other => other.parts == word.parts and other.lesson <= word.lesson
+    ) or listed.any(other => other.parts == word.parts and other.lesson < word.lesson)
+    if is_repeat or word.lesson > lesson { continue }
+    if model_divisions(typed, word.parts).min() is some(initials) {
+      found.push((initials, word.lesson, position))
+    }
+  }
+
+  found.sorted()
+}
+
+type Ending = nothing | apostrophe | right_tone | any_tone(Pitch)
+type Typing { size: u8, ending: Ending }
+
+// Random letters would seldom match, so each query is a listed word, typed more or less well.
+fn type_badly(word: Word, habits: [Typing; 3]) -> Text {
+  var typed = ""
+  for at, part in word.parts {
+    size = Int(habits[at].size) % 4
+    typed.add(if size == 0 { part.sound.name } else { part.sound.name.first_bytes(size) })
+    match habits[at].ending {
+      :nothing => {}
+      :apostrophe => typed.add("'")
+      :right_tone => typed.add("{part.pitch}")
+      :any_tone(pitch) => typed.add("{pitch}")
+    }
+  }
+
+  typed
+}
+
+test "lookups agree with a model" (listed: List<Word>, habits: [Typing; 3], lesson: Week) {
+  entries = entries_from(listed)
+  for word in listed.first_items(8) {
+    typed = type_badly(word, habits)
+    offers = offered(entries, typed, u32(lesson))
+    expect offers.map(offer => (offer.initials, Int(offer.entry.lesson), Int(offer.entry.position)))
+      == model(listed, typed, lesson)
+    expect offers.all(offer => offer.entry == entries[offer.entry.position])
+  }
+}
+
+test "every short query agrees with the model, on every word of two sounds" {
+  parts = samples.Sound.all.map(sound => samples.Part { glyph: 0, sound, pitch: 3 })
+  var listed = List<Word>()
+  for first in parts {
+    listed.push(Word { parts: [first], lesson: 1 })
+    for second in parts { listed.push(Word { parts: [first, second], lesson: 0 }) }
+  }
+
+  file = encoder.encode(entries_from(listed))
+  opened = dictionary.open(file)
+  var queries: List<Text> = [""]
+  for _ in 0..4 {
+    queries =
+      queries.flat_map(query => ["a", "n", "z", "h", "xi", "n'", "a3"].map(key => query + key))
+    for typed in queries {
+      offers = look_up(opened, letters.parse(typed), 1)
+      expect offers.map(
+        offer => (offer.initials, Int(offer.entry.lesson), Int(offer.entry.position))
+      ) == model(listed, typed, 1)
+    }
+  }
+}
