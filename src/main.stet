@@ -2,15 +2,19 @@
 import cli
 import io
 import system
+import ./dictionary
 import ./encoder
 import ./layout
+import ./letters
+import ./offers
+import ./report
 import ./word_list
-import ./words { Entry }
+import ./words { Entry, Lesson }
 
-// Builds a typing dictionary from Mandarin lessons, and looks up the words that a class has
-// learned.
+// Builds a typing dictionary from Mandarin lessons, and looks up the words a class has learned.
 type Command =
   | build(lists: Lists, Build)  // make a dictionary from CSV or TSV word lists
+  | lookup(dictionary: cli.File, pinyin: Text, Lookup)  // offer words for pinyin, best first
 
 type Lists = List<cli.File> where it.size > 0
 
@@ -18,11 +22,17 @@ data Build {
   out: cli.File,  // the dictionary to write
 }
 
+data Lookup {
+  lesson: Lesson,  // the lesson that the class has reached
+}
+
 Command is cli.Cli
 Build is cli.Cli { out as "-o --out" }
+Lookup is cli.Cli { lesson as "-l --lesson" }
 
 type Failure { message: Text }
 
+const exit_not_found: u8 = 1
 const exit_failed: u8 = 2
 
 fn build(lists: [cli.File], out: cli.File) -> u8 {
@@ -72,11 +82,33 @@ fn read_lists(lists: [cli.File]) -> List<Entry> {
   entries
 }
 
+fn lookup(source: cli.File, pinyin: Str, lesson: Lesson) -> u8 {
+  typed = letters.parse(pinyin) catch e { fail Failure { message: "\"{pinyin}\" {e.message}" } }
+
+  file = io.read(source.path())
+  ranked = offers.look_up(dictionary.open(file), typed, lesson) catch e {
+    fail Failure { message: "{source.text()} {e.message}" }
+  }
+
+  // This reads the same whether or not a later lesson has a match.
+  if ranked.is_empty() {
+    return stop(exit_not_found, "no word up to lesson {lesson} fits {pinyin}")
+  }
+
+  print(report.of_offers(ranked))
+  0
+}
+
+fn stop(exit_code: u8, message: Str) -> u8 {
+  io.report(exit_code, "pinyin: {system.unquoted_line(message)}")
+}
+
 fn print(text: Str) { io.with_stdout(add => add(text)) }
 
 fn run(command: Command) -> u8 {
   match command {
     :build(lists, options) => build(lists, options.out)
+    :lookup(source, pinyin, options) => lookup(source, pinyin, options.lesson)
   }
 }
 
@@ -88,6 +120,6 @@ fn main() -> u8 {
       io.Error(error) => error.unquoted()
     }
 
-    io.report(exit_failed, "pinyin: {system.unquoted_line(message)}")
+    stop(exit_failed, message)
   }
 }

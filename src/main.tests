@@ -32,6 +32,43 @@ fn refused(message: Str) -> CommandResult {
   CommandResult { exit_code: 2, stderr: "pinyin: {message}\n" }
 }
 
+test "a lookup prints the words that are learned, best first" with scenarios {
+  with_class(() => {
+    expect run_command("lookup class.dict xian --lesson 2")
+      == printed("1  先    xiān   lesson 2  complete\n2  西安  xī ān  lesson 2  complete\n")
+    expect run_command(`lookup class.dict "xi'an" -l 2`)
+      == printed("1  西安  xī ān  lesson 2  complete\n")
+    expect run_command("lookup class.dict nh -l 1")
+      == printed("1  你好  nǐ hǎo  lesson 1  initials\n")
+    expect run_command("lookup class.dict ma -l 2")
+      == printed("1  妈  mā  lesson 1  complete\n2  吗  ma  lesson 1  complete\n")
+    expect run_command("lookup class.dict mǎ -l 3") == printed("1  马  mǎ  lesson 3  complete\n")
+    expect run_command("lookup class.dict hao -l 4") == printed("1  好  hǎo  lesson 1  complete\n")
+  })
+}
+
+test "a lookup that finds nothing exits with 1" with scenarios {
+  with_class(() => {
+    expect run_command("lookup class.dict ma3 -l 2")
+      == CommandResult { exit_code: 1, stderr: "pinyin: no word up to lesson 2 fits ma3\n" }
+  })
+}
+
+test "a lookup needs pinyin, a lesson and a sound dictionary" with scenarios {
+  with_class(() => {
+    expect run_command("lookup class.dict 好 -l 1")
+      == refused("\"好\" has something other than letters, tones and apostrophes")
+    expect run_command("lookup class.dict '' -l 1") == refused("\"\" has no letters")
+    expect run_command("lookup class.dict ma").exit_code == 2
+    expect run_command("lookup class.dict ma --lesson=-1").exit_code == 2
+    expect run_command("lookup one.csv ma -l 1") == refused("one.csv isn't a pinyin dictionary")
+
+    file = read_file_bytes("class.dict") else panic("it was built")
+    write_file("cut.dict", file[..file.size - 1])
+    expect run_command("lookup cut.dict ma -l 1") == refused("cut.dict is damaged: build it again")
+  })
+}
+
 test "a build that fails says why, and leaves the old dictionary" with scenarios {
   with_class(() => {
     before = read_file_bytes("class.dict")
@@ -75,6 +112,7 @@ test "whatever fails, the dictionary is the old one or the new one" with scenari
 table Concurrent | arguments: Str {
   build_first    | "build one.csv -o class.dict"
   build_second   | "build two.tsv -o class.dict"
+  lookup         | "lookup class.dict ma -l 3"
 }
 
 test "two commands at once act as if one ran after the other" (

@@ -22,6 +22,10 @@ printf 'word,pinyin,lesson\n先,xiān,1\n西安,xi1 an1,2\n' > words.csv
 expect_exit 0 "$PROGRAM" build words.csv -o class.dict
 expect_text out 'wrote 2 words'
 
+expect_exit 0 "$PROGRAM" lookup class.dict "xi'an" --lesson 2
+echo '1  西安  xī ān  lesson 2  complete' | diff - out
+expect_exit 1 "$PROGRAM" lookup class.dict "xi'an" --lesson 1
+
 expect_exit 2 "$PROGRAM" build missing.csv -o class.dict
 expect_text err 'no such file or folder'
 
