@@ -7,6 +7,7 @@ import ./encoder
 import ./layout
 import ./letters
 import ./offers
+import ./readings
 import ./report
 import ./word_list
 import ./words { Entry, Lesson }
@@ -15,6 +16,7 @@ import ./words { Entry, Lesson }
 type Command =
   | build(lists: Lists, Build)  // make a dictionary from CSV or TSV word lists
   | lookup(dictionary: cli.File, pinyin: Text, Lookup)  // offer words for pinyin, best first
+  | readings(dictionary: cli.File, character: Text, Lookup)  // list a character's readings
 
 type Lists = List<cli.File> where it.size > 0
 
@@ -87,7 +89,7 @@ fn lookup(source: cli.File, pinyin: Str, lesson: Lesson) -> u8 {
 
   file = io.read(source.path())
   ranked = offers.look_up(dictionary.open(file), typed, lesson) catch e {
-    fail Failure { message: "{source.text()} {e.message}" }
+    fail unreadable(source, e)
   }
 
   // This reads the same whether or not a later lesson has a match.
@@ -97,6 +99,23 @@ fn lookup(source: cli.File, pinyin: Str, lesson: Lesson) -> u8 {
 
   print(report.of_offers(ranked))
   0
+}
+
+fn list_readings(source: cli.File, text: Str, lesson: Lesson) -> u8 {
+  [character] = text.char_list() else fail Failure { message: "\"{text}\" isn't one character" }
+  file = io.read(source.path())
+  entries = dictionary.open(file).entries() catch e { fail unreadable(source, e) }
+  found = readings.uses_of(character, entries, lesson)
+  if found.is_empty() {
+    return stop(exit_not_found, "no word up to lesson {lesson} has {text}")
+  }
+
+  print(report.of_readings(found))
+  0
+}
+
+fn unreadable(source: cli.File, reason: dictionary.Unreadable) -> Failure {
+  Failure { message: "{source.text()} {reason.message}" }
 }
 
 fn stop(exit_code: u8, message: Str) -> u8 {
@@ -109,6 +128,7 @@ fn run(command: Command) -> u8 {
   match command {
     :build(lists, options) => build(lists, options.out)
     :lookup(source, pinyin, options) => lookup(source, pinyin, options.lesson)
+    :readings(source, character, options) => list_readings(source, character, options.lesson)
   }
 }
 

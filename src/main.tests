@@ -69,6 +69,18 @@ test "a lookup needs pinyin, a lesson and a sound dictionary" with scenarios {
   })
 }
 
+test "a character's readings are listed in the order they're taught" with scenarios {
+  with_class(() => {
+    expect run_command("readings class.dict 好 -l 4")
+      == printed("hǎo  lesson 1  你好 好\nhào  lesson 4  爱好\n")
+    expect run_command("readings class.dict 好 -l 3") == printed("hǎo  lesson 1  你好 好\n")
+    expect run_command("readings class.dict 马 -l 2")
+      == CommandResult { exit_code: 1, stderr: "pinyin: no word up to lesson 2 has 马\n" }
+    expect run_command("readings class.dict 你好 -l 2") == refused("\"你好\" isn't one character")
+    expect run_command("readings one.csv 好 -l 1") == refused("one.csv isn't a pinyin dictionary")
+  })
+}
+
 test "a build that fails says why, and leaves the old dictionary" with scenarios {
   with_class(() => {
     before = read_file_bytes("class.dict")

@@ -1,0 +1,27 @@
+// Finds the ways that a character is read.
+import ./syllables { Syllable }
+import ./words { Entry, Lesson }
+
+// A word in which the character is read as `syllable`.
+pub data Use { syllable: Syllable, entry: Entry }
+
+// Returns every use of the character in the words up to a lesson.
+pub fn uses_of(character: Char, entries: [Entry], lesson: Lesson) -> List<Use> {
+  var found = List<Use>()
+  for entry in entries {
+    if entry.lesson > lesson { continue }
+    for syllable in readings_in(entry, character) { found.push(Use { syllable, entry }) }
+  }
+
+  found
+}
+
+// One word can read a character in two ways, as xiè xie does.
+fn readings_in(entry: Entry, character: Char) -> List<Syllable> {
+  var found = List<Syllable>()
+  for at, each in entry.characters {
+    if each == character { found.push_unique(entry.reading[at]) }
+  }
+
+  found
+}
