@@ -53,7 +53,7 @@ fn build(lists: [cli.File], out: cli.File) -> u8 {
 
   io.save(out.path(), file)
   count = entries.size.with_noun("word", "words")
-  print("wrote {count} in {file.size} bytes\n")
+  print("wrote {count} in {file.size.with_commas()} bytes\n")
   0
 }
 
