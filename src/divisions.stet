@@ -6,13 +6,26 @@ import ./syllables { Syllable }
 // The ways to divide the first letters among the syllables so far. Each key is a number of letters
 // used, and its value is the fewest syllables that have to go by their initials to use that many.
 // Keeping only the fewest stops the number of ways from doubling with each syllable.
-pub type Divisions = Map<Int, Int>
+pub type Divisions = Map<Size, Size> where every used, initials in it { initials <= used }
 
-pub fn start() -> Divisions { Map.of_pairs([(0, 0)]) }
+pub fn start() -> Divisions {
+  claim result.get(0) == 0
+  claim every used, _ in result { used == 0 }
+
+  Map.of_pairs([(0, 0)])
+}
 
 // Gives the next letters to one more syllable, in every way that fits.
 pub fn advance(typed: [Letter], divisions: Divisions, syllable: Syllable) -> Divisions {
-  var next = Map<Int, Int>()
+  claim every end, total in result {
+    any used, initials in divisions {
+      can_take(typed, used, end, syllable) and total == initials + cost(end - used, syllable)
+    }
+  }
+
+  claim extends_all(typed, divisions, syllable, result)
+
+  var next = Map<Size, Size>()
   for used, initials in divisions {
     for end in used + 1..min(used + syllable.spelling.size, typed.size) + 1 {
       if not fits(typed[used..end], syllable) { continue }
@@ -28,14 +41,30 @@ pub fn advance(typed: [Letter], divisions: Divisions, syllable: Syllable) -> Div
 // Returns how many syllables go by their initials in the best division of all the letters, or none
 // if there's no division.
 pub fn fewest_initials(typed: [Letter], reading: [Syllable]) -> Int? {
+  claim if result is some(fewest) { divides(typed, typed.size, reading, fewest) }
+  claim every initials: Int {
+    if divides(typed, typed.size, reading, initials) {
+      result is some(fewest) and fewest <= initials
+    }
+  }
+
   var divisions = start()
-  for syllable in reading { divisions = advance(typed, divisions, syllable) }
+  for at, syllable in reading {
+    invariant every used, initials in divisions { divides(typed, used, reading[..at], initials) }
+    invariant has_best(divisions, typed, reading[..at])
+
+    spec before = divisions
+    divisions = advance(typed, divisions, syllable)
+    proof keeps_best(before, divisions, typed, reading[..at + 1])
+  }
+
   divisions.get(typed.size)
 }
 
 // Whether these letters can stand for the syllable. An initial is a first letter, or zh, ch or sh.
 fn fits(piece: [Letter], syllable: Syllable) -> Bool {
   require 1 <= piece.size <= syllable.spelling.size
+  claim result == stands_for(piece, syllable)
 
   for at, letter in piece {
     if letter.ascii != syllable.spelling[at] { return false }
@@ -46,4 +75,98 @@ fn fits(piece: [Letter], syllable: Syllable) -> Bool {
   piece.size == syllable.spelling.size
     or piece.size == 1
     or (piece.size == 2 and piece[1].ascii == 'h')
+}
+
+// What a division is, for the claims.
+
+// Whether the first `end` letters can be cut into one piece for each syllable, with this many of
+// the pieces being initials.
+pub spec fn divides(typed: [Letter], end: Int, reading: [Syllable], initials: Int) -> Bool {
+  claim if result { 0 <= initials <= end }
+
+  last = reading.last() else return end == 0 and initials == 0
+  any cut in 0..end {
+    can_take(typed, cut, end, last)
+      and divides(typed, cut, reading[..reading.size - 1], initials - cost(end - cut, last))
+  }
+}
+
+spec fn can_take(typed: [Letter], from: Int, end: Int, syllable: Syllable) -> Bool {
+  0 <= from < end <= typed.size and stands_for(typed[from..end], syllable)
+}
+
+spec fn cost(size: Int, syllable: Syllable) -> Int {
+  if size == syllable.spelling.size { 0 } else { 1 }
+}
+
+spec fn stands_for(piece: [Letter], syllable: Syllable) -> Bool {
+  spelling = syllable.spelling
+  1 <= piece.size <= spelling.size
+    and (piece.size == spelling.size or piece.size == 1 or (piece.size == 2 and spelling[1] == 'h'))
+    and every at in 0..piece.size {
+      piece[at].ascii == spelling[at]
+        and (piece[at].tone is none or piece[at].tone == syllable.tone)
+        and (not piece[at].ends_syllable or at == piece.size - 1)
+    }
+}
+
+// Whether a division of `used` letters is kept, with no more than this many initials.
+spec fn has_as_good(divisions: Divisions, used: Int, initials: Int) -> Bool {
+  Size.of(used) is some(key) and divisions.get(key) is some(fewest) and fewest <= initials
+}
+
+spec fn extends_all(
+  typed: [Letter],
+  before: Divisions,
+  syllable: Syllable,
+  after: Divisions,
+) -> Bool {
+  every used, initials in before {
+    every end in 0..=typed.size {
+      if can_take(typed, used, end, syllable) {
+        has_as_good(after, end, initials + cost(end - used, syllable))
+      }
+    }
+  }
+}
+
+// No way to divide some first letters among the syllables is missing, or better than what's kept.
+spec fn has_best(divisions: Divisions, typed: [Letter], reading: [Syllable]) -> Bool {
+  every used: Int, initials: Int {
+    if divides(typed, used, reading, initials) { has_as_good(divisions, used, initials) }
+  }
+}
+
+proof fn keeps_best(before: Divisions, after: Divisions, typed: [Letter], reading: [Syllable]) {
+  require reading.size > 0, has_best(before, typed, reading[..reading.size - 1])
+  require extends_all(typed, before, reading[reading.size - 1], after)
+  claim has_best(after, typed, reading)
+
+  prove every end: Int, initials: Int {
+    if divides(typed, end, reading, initials) { has_as_good(after, end, initials) }
+  } by {
+    keeps_one(before, after, typed, reading, end, initials)
+  }
+}
+
+proof fn keeps_one(
+  before: Divisions,
+  after: Divisions,
+  typed: [Letter],
+  reading: [Syllable],
+  end: Int,
+  initials: Int,
+) {
+  require reading.size > 0, has_best(before, typed, reading[..reading.size - 1])
+  require extends_all(typed, before, reading[reading.size - 1], after)
+  require divides(typed, end, reading, initials), end <= Int.max_value()
+  claim has_as_good(after, end, initials)
+
+  last = reading[reading.size - 1]
+  earlier = reading[..reading.size - 1]
+  cut = range_list(0, end).first_where(
+    at => can_take(typed, at, end, last)
+      and divides(typed, at, earlier, initials - cost(end - at, last))
+  ) else never
+  prove has_as_good(before, cut, initials - cost(end - cut, last))
 }
