@@ -110,6 +110,74 @@ spec fn stands_for(piece: [Letter], syllable: Syllable) -> Bool {
     }
 }
 
+// Where the last syllable's letters begin, in one of the divisions.
+spec fn last_cut(typed: [Letter], end: Int, reading: [Syllable], initials: Int) -> Int {
+  require reading.size > 0, divides(typed, end, reading, initials)
+  claim can_take(typed, result, end, reading[reading.size - 1])
+  claim divides(
+    typed,
+    result,
+    reading[..reading.size - 1],
+    initials - cost(end - result, reading[reading.size - 1]),
+  )
+
+  last = reading[reading.size - 1]
+  range_list(0, end).first_where(cut => {
+    can_take(typed, cut, end, last)
+      and divides(typed, cut, reading[..reading.size - 1], initials - cost(end - cut, last))
+  }) else never
+}
+
+// Letters with n breaks inside them never give a word of n syllables or fewer.
+pub proof fn breaks_are_kept(typed: [Letter], end: Int, reading: [Syllable], initials: Int) {
+  require divides(typed, end, reading, initials), 0 < end <= typed.size
+  claim typed[..end - 1].count(letter => letter.ends_syllable) < reading.size
+
+  last = reading.last() else return
+  cut = last_cut(typed, end, reading, initials)
+  prove every letter in typed[cut..end - 1] { not letter.ends_syllable }
+  prove typed[cut..end - 1].count(letter => letter.ends_syllable) == 0
+  prove typed[..end - 1] == typed[..cut] + typed[cut..end - 1]
+  if cut > 0 {
+    breaks_are_kept(typed, cut, reading[..reading.size - 1], initials - cost(end - cut, last))
+  }
+}
+
+// A word that lacks a typed tone is never a match.
+pub proof fn tones_are_kept(typed: [Letter], end: Int, reading: [Syllable], initials: Int) {
+  require divides(typed, end, reading, initials), end <= typed.size
+  claim every at in 0..end {
+    if typed[at].tone is some(tone) {
+      any syllable in reading { syllable.tone == tone }
+    }
+  }
+
+  last = reading.last() else return
+  cut = last_cut(typed, end, reading, initials)
+  tones_are_kept(typed, cut, reading[..reading.size - 1], initials - cost(end - cut, last))
+}
+
+// A match counts as complete exactly when no letter of the word was left out.
+pub proof fn complete_means_every_letter(
+  typed: [Letter],
+  end: Int,
+  reading: [Syllable],
+  initials: Int,
+) {
+  require divides(typed, end, reading, initials)
+  claim end <= reading.sum(syllable => syllable.spelling.size)
+  claim (initials == 0) == (end == reading.sum(syllable => syllable.spelling.size))
+
+  last = reading.last() else return
+  cut = last_cut(typed, end, reading, initials)
+  complete_means_every_letter(
+    typed,
+    cut,
+    reading[..reading.size - 1],
+    initials - cost(end - cut, last),
+  )
+}
+
 // Whether a division of `used` letters is kept, with no more than this many initials.
 spec fn has_as_good(divisions: Divisions, used: Int, initials: Int) -> Bool {
   Size.of(used) is some(key) and divisions.get(key) is some(fewest) and fewest <= initials
@@ -162,11 +230,6 @@ proof fn keeps_one(
   require divides(typed, end, reading, initials), end <= Int.max_value()
   claim has_as_good(after, end, initials)
 
-  last = reading[reading.size - 1]
-  earlier = reading[..reading.size - 1]
-  cut = range_list(0, end).first_where(
-    at => can_take(typed, at, end, last)
-      and divides(typed, at, earlier, initials - cost(end - at, last))
-  ) else never
-  prove has_as_good(before, cut, initials - cost(end - cut, last))
+  cut = last_cut(typed, end, reading, initials)
+  prove has_as_good(before, cut, initials - cost(end - cut, reading[reading.size - 1]))
 }

@@ -1,6 +1,6 @@
 // Decides which words to offer for some typed letters, and in what order.
 import ./dictionary { Dictionary }
-import ./divisions
+import ./divisions { divides }
 import ./letters { Letter }
 import ./words { Entry, Lesson }
 
@@ -10,6 +10,18 @@ pub data Offer {
 }
 
 pub fn look_up(dictionary: Dictionary, typed: [Letter], lesson: Lesson) -> List<Offer> {
+  claim if succeeds {
+    every offer in result { offer.entry.lesson <= lesson }
+  }
+
+  claim if succeeds {
+    every offer in result {
+      divides(typed, typed.size, offer.entry.reading, offer.initials)
+    }
+  }
+
+  claim if succeeds { is_ranked(result) }
+
   // The search only saves work, by leaving out the branches that the letters can't begin with.
   candidates = dictionary.search(divisions.start(), (so_far, syllable) => {
     next = divisions.advance(typed, so_far, syllable)
@@ -20,6 +32,22 @@ pub fn look_up(dictionary: Dictionary, typed: [Letter], lesson: Lesson) -> List<
 }
 
 fn choose(candidates: [Entry], typed: [Letter], lesson: Lesson) -> List<Offer> {
+  claim every offer in result { offer.entry.lesson <= lesson and candidates.has(offer.entry) }
+  claim every offer in result {
+    divides(typed, typed.size, offer.entry.reading, offer.initials)
+  }
+
+  claim is_ranked(result)
+
+  // No candidate that's learned and fits is left out, or ranked by less than its best division.
+  claim every entry in candidates {
+    every initials: Int {
+      if entry.lesson <= lesson and divides(typed, typed.size, entry.reading, initials) {
+        any offer in result { offer.entry == entry and offer.initials <= initials }
+      }
+    }
+  }
+
   var offers = List<Offer>()
   for entry in candidates {
     if entry.lesson <= lesson
@@ -30,4 +58,11 @@ fn choose(candidates: [Entry], typed: [Letter], lesson: Lesson) -> List<Offer> {
 
   offers.sort_by(offer => (offer.initials, offer.entry.lesson, offer.entry.position))
   offers
+}
+
+// No offer comes before one with fewer initials, so the complete spellings are first.
+spec fn is_ranked(offers: [Offer]) -> Bool {
+  every later in 0..offers.size {
+    every earlier in 0..later { offers[earlier].initials <= offers[later].initials }
+  }
 }

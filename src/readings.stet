@@ -7,6 +7,15 @@ pub data Use { syllable: Syllable, entry: Entry }
 
 // Returns every use of the character in the words up to a lesson.
 pub fn uses_of(character: Char, entries: [Entry], lesson: Lesson) -> List<Use> {
+  claim every each in result { each.entry.lesson <= lesson }
+  claim every entry in entries {
+    every at in 0..entry.characters.size {
+      if entry.lesson <= lesson and entry.characters[at] == character {
+        any each in result { each.syllable == entry.reading[at] }
+      }
+    }
+  }
+
   var found = List<Use>()
   for entry in entries {
     if entry.lesson > lesson { continue }
@@ -18,6 +27,10 @@ pub fn uses_of(character: Char, entries: [Entry], lesson: Lesson) -> List<Use> {
 
 // One word can read a character in two ways, as xiè xie does.
 fn readings_in(entry: Entry, character: Char) -> List<Syllable> {
+  claim every at in 0..entry.characters.size {
+    if entry.characters[at] == character { result.has(entry.reading[at]) }
+  }
+
   var found = List<Syllable>()
   for at, each in entry.characters {
     if each == character { found.push_unique(entry.reading[at]) }

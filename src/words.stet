@@ -19,8 +19,24 @@ pub fn Entry.word(self) -> Text {
 
 // Keeps one entry for each reading of each word: the first of those with the earliest lesson.
 pub fn without_repeats(entries: [Entry]) -> List<Entry> {
+  // No reading is lost or put off to a later lesson, and none is made up or brought forward.
+  claim every entry in entries {
+    any kept in result {
+      kept.characters == entry.characters
+        and kept.reading == entry.reading
+        and kept.lesson <= entry.lesson
+    }
+  }
+
+  claim every kept in result { entries.has(kept) }
+
   var earliest = Map<(List<Char>, List<Syllable>), Entry>()
-  for entry in entries {
+  for at, entry in entries {
+    invariant every key, kept in earliest { key == (kept.characters, kept.reading) }
+    invariant every seen in entries[..at] {
+      earliest.get((seen.characters, seen.reading)) is some(kept) and kept.lesson <= seen.lesson
+    }
+
     key = (entry.characters, entry.reading)
     if earliest.get(key) is some(kept) and kept.lesson <= entry.lesson { continue }
     earliest[key] = entry
