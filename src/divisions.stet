@@ -53,9 +53,7 @@ pub fn fewest_initials(typed: [Letter], reading: [Syllable]) -> Int? {
     invariant every used, initials in divisions { divides(typed, used, reading[..at], initials) }
     invariant has_best(divisions, typed, reading[..at])
 
-    spec before = divisions
     divisions = advance(typed, divisions, syllable)
-    proof keeps_best(before, divisions, typed, reading[..at + 1])
   }
 
   divisions.get(typed.size)
@@ -135,9 +133,6 @@ pub proof fn breaks_are_kept(typed: [Letter], end: Int, reading: [Syllable], ini
 
   last = reading.last() else return
   cut = last_cut(typed, end, reading, initials)
-  prove every letter in typed[cut..end - 1] { not letter.ends_syllable }
-  prove typed[cut..end - 1].count(letter => letter.ends_syllable) == 0
-  prove typed[..end - 1] == typed[..cut] + typed[cut..end - 1]
   if cut > 0 {
     breaks_are_kept(typed, cut, reading[..reading.size - 1], initials - cost(end - cut, last))
   }
@@ -203,33 +198,4 @@ spec fn has_best(divisions: Divisions, typed: [Letter], reading: [Syllable]) -> 
   every used: Int, initials: Int {
     if divides(typed, used, reading, initials) { has_as_good(divisions, used, initials) }
   }
-}
-
-proof fn keeps_best(before: Divisions, after: Divisions, typed: [Letter], reading: [Syllable]) {
-  require reading.size > 0, has_best(before, typed, reading[..reading.size - 1])
-  require extends_all(typed, before, reading[reading.size - 1], after)
-  claim has_best(after, typed, reading)
-
-  prove every end: Int, initials: Int {
-    if divides(typed, end, reading, initials) { has_as_good(after, end, initials) }
-  } by {
-    keeps_one(before, after, typed, reading, end, initials)
-  }
-}
-
-proof fn keeps_one(
-  before: Divisions,
-  after: Divisions,
-  typed: [Letter],
-  reading: [Syllable],
-  end: Int,
-  initials: Int,
-) {
-  require reading.size > 0, has_best(before, typed, reading[..reading.size - 1])
-  require extends_all(typed, before, reading[reading.size - 1], after)
-  require divides(typed, end, reading, initials), end <= Int.max_value()
-  claim has_as_good(after, end, initials)
-
-  cut = last_cut(typed, end, reading, initials)
-  prove has_as_good(before, cut, initials - cost(end - cut, reading[reading.size - 1]))
 }

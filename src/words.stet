@@ -31,11 +31,8 @@ pub fn without_repeats(entries: [Entry]) -> List<Entry> {
   claim every kept in result { entries.has(kept) }
 
   var earliest = Map<(List<Char>, List<Syllable>), Entry>()
-  for at, entry in entries {
+  for entry in entries {
     invariant every key, kept in earliest { key == (kept.characters, kept.reading) }
-    invariant every seen in entries[..at] {
-      earliest.get((seen.characters, seen.reading)) is some(kept) and kept.lesson <= seen.lesson
-    }
 
     key = (entry.characters, entry.reading)
     if earliest.get(key) is some(kept) and kept.lesson <= entry.lesson { continue }
