@@ -102,7 +102,8 @@ fn lookup(source: cli.File, pinyin: Str, lesson: Lesson) -> u8 {
 }
 
 fn list_readings(source: cli.File, text: Str, lesson: Lesson) -> u8 {
-  [character] = text.char_list() else fail Failure { message: "\"{text}\" isn't one character" }
+  [character] = words.characters_of(text)
+    else fail Failure { message: "\"{text}\" isn't one character" }
   file = io.read(source.path())
   entries = dictionary.open(file).entries() catch e { fail unreadable(source, e) }
   found = readings.uses_of(character, entries, lesson)

@@ -80,7 +80,7 @@ fn required_cell(cells: [Text], column: Int, name: Str) -> Str {
 }
 
 fn parse_word(word: Str) -> List<Char> {
-  characters = word.char_list()
+  characters = words.characters_of(word)
   if characters.any(character => unicode.script(character) != :han) {
     fail BadRow { message: "the word \"{word}\" has something other than Chinese characters" }
   }

@@ -1,4 +1,5 @@
 // The words that a class learns.
+import unicode
 import ./syllables { Syllable }
 
 pub type Lesson = u32
@@ -10,6 +11,10 @@ pub data Entry {
   lesson: Lesson,
   position: u32,  // Where it came in the teacher's lists, counting from 0.
 } where characters.size == reading.size
+
+// Text that's copied from a PDF often has a radical, such as ⼈, where 人 was meant. They look the
+// same, so without NFKC a character's readings would be split between the two.
+pub fn characters_of(word: Str) -> List<Char> { unicode.nfkc(word).char_list() }
 
 pub fn Entry.word(self) -> Text {
   var text = ""

@@ -10,3 +10,8 @@ test "another reading, or another word with the same reading, isn't a repeat" {
   expect without_repeats(entries_of(rows)).map(entry => row_of(entry))
     == ["好,hǎo,1", "好,hào,9", "他,tā,1", "她,tā,1"]
 }
+
+test "a radical that looks like a character is that character" {
+  entries = entries_of(["\u{2f08},rén,1", "\u{4eba},rén,2"])
+  expect without_repeats(entries).map(entry => row_of(entry)) == ["\u{4eba},rén,1"]
+}
