@@ -81,6 +81,53 @@ test "a character's readings are listed in the order they're taught" with scenar
   })
 }
 
+const words_with_r = """
+  word,pinyin,lesson
+  哪儿,nar3,1
+  那儿,nàr,1
+  一点儿,yi4dianr3,2
+  纳入,na4ru4,2
+  二,er4,1
+  """
+
+fn with_r_class(scene: fn()) {
+  scenarios.run(main, autostart: false, files: [("words.csv", words_with_r.bytes)], () => {
+    expect run_command("build words.csv --out class.dict")
+      == printed("wrote 5 words in 295 bytes\n")
+    scene()
+  })
+}
+
+test "a list can have a tone digit after the r of 儿" with scenarios {
+  with_r_class(() => {
+    for typed in ["nǎr", "na3r"] {
+      expect run_command("lookup class.dict {typed} -l 2")
+        == printed("1  哪儿  nǎr  lesson 1  complete\n")
+    }
+
+    expect run_command("lookup class.dict na5r -l 2").exit_code == 1
+    expect run_command("readings class.dict 哪 -l 2") == printed("nǎ  lesson 1  哪儿\n")
+    expect run_command("readings class.dict 儿 -l 2") == printed("r  lesson 1  哪儿 那儿 一点儿\n")
+  })
+}
+
+test "a row that gives two tones, or gives the r of 儿 its own, is a mistake" with scenarios {
+  with_class(() => {
+    write_file(
+      "bad.csv",
+      "word,pinyin,lesson\n哪儿,nǎr4,1\n哪儿,nǎr3,1\n哪儿,na r3,1\n哪儿,na3 r5,1\n哪儿,na3r2,1\n",
+    )
+    toned_r = "gives a tone to the r of 儿, which is always neutral"
+    expect run_command("build bad.csv --out bad.dict") == CommandResult {
+      exit_code: 2,
+      stderr: "bad.csv:2: the pinyin \"nǎr4\" has two tones on one syllable\n"
+        + "bad.csv:4: the pinyin \"na r3\" {toned_r}\n"
+        + "bad.csv:6: the pinyin \"na3r2\" {toned_r}\n"
+        + "pinyin: found 3 mistakes, so nothing was written\n",
+    }
+  })
+}
+
 test "a build that fails says why, and leaves the old dictionary" with scenarios {
   with_class(() => {
     before = read_file_bytes("class.dict")

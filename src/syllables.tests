@@ -41,6 +41,18 @@ test "the r of 儿 and an interjection are syllables" {
   expect numbered("ǹg") == "ng4"
 }
 
+test "a tone after the r of 儿 is that of the syllable before" {
+  expect numbered(each("nar3", "nǎr3", "na3r", "na3 r5", "nǎr", "nař")) == "na3 r5"
+  expect numbered("yi4dianr3") == "yi4 dian3 r5"
+  expect numbered("ger1men") == "ge1 r5 men5"
+  expect numbered("er4") == "er4"
+}
+
+test "a 5 or 0 after the r of 儿 is its own tone" {
+  expect numbered(each("nǎr5", "nǎr0", "na3r5")) == "na3 r5"
+  expect numbered(each("nar5", "nar0")) == "na5 r5"
+}
+
 test "a misspelled syllable is refused" {
   expect parse_reading(each("hǎoo'x", "nhǎo", "bv3", "shong1", "i1")) fails BadReading.not_syllables
 }
