@@ -27,6 +27,13 @@ pub table BadReading | message: Str {
 
 // Divides a word's pinyin as a textbook's reader would. A syllable with no tone is neutral.
 pub fn parse_reading(text: Str) -> List<Syllable> {
+  // The r of 儿 is always neutral.
+  claim if succeeds {
+    every syllable in result {
+      if syllable.spelling == "r".bytes { syllable.tone == :neutral }
+    }
+  }
+
   written = letters.parse(text)
   var reading = List<Syllable>(), rest = written[..]
   while not rest.is_empty() {

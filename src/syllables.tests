@@ -71,3 +71,53 @@ test "every syllable reads back from its marks" {
     }
   }
 }
+
+// A syllable as a teacher means it, perhaps with the r of 儿, and how she chooses to write it.
+type Style = mark | digit_before_r | digit_last | mark_and_digit
+type Written { index: u16, tone: Tone, has_r: Bool, style: Style, has_space: Bool }
+type WrittenWord = List<Written> where 1 <= it.size <= 4
+
+fn pinyin_of(spelling: Spelling, written: Written) -> Text {
+  plain = spelling.utf8_lossy()
+  marked = with_marks([Syllable { spelling, tone: written.tone }])
+  digit = "{written.tone.number}"
+
+  // Without a break, e and r would be er, and an interjection would be a misspelling.
+  needs_break = plain == "e" or spelling.find_in(vowels) is none
+  r = if not written.has_r { "" } else if needs_break { " r" } else { "r" }
+  match written.style {
+    :digit_last if r == "r" => "{plain}r{digit}"
+    :mark_and_digit if r == "r" => "{marked}r{digit}"
+    :mark | :mark_and_digit => if needs_break { "{marked}{r} " } else { "{marked}{r}" }
+    :digit_before_r | :digit_last => "{plain}{digit}{r}"
+  }
+}
+
+const without_r: List<List<u8>> = spellings.keys().filter(spelling => spelling != "r".bytes)
+
+fn expect_as_meant(word: [Written]) {
+  var text = "hǎo", meant = "hao3"  // A word has to have a tone somewhere.
+  for written in word {
+    spelling = without_r[Int(written.index) % without_r.size]
+    needs_break = vowels.has(spelling[0]) or spelling.find_in(vowels) is none
+    text.add(if written.has_space { " " } else if needs_break { "'" } else { "" })
+    text.add(pinyin_of(spelling, written))
+    meant.add(" {spelling.utf8_lossy()}{written.tone.number}")
+    if written.has_r { meant.add(" r5") }
+  }
+
+  expect (text, numbered(text)) == (text, meant)
+}
+
+test "a word gets the reading that was meant, by marks or by digits" (word: WrittenWord) {
+  expect_as_meant(word)
+}
+
+test "every syllable keeps its tone before the r of 儿, however that's written" {
+  style = each(Style.all)
+  for index in 0..without_r.size {
+    for tone in Tone.all {
+      expect_as_meant([Written { index: u16(index), tone, has_r: true, style, has_space: false }])
+    }
+  }
+}
