@@ -17,6 +17,7 @@
 5. I'm offered every word that I've learned and that fits, however my letters have to be divided.
 6. A character keeps every reading that the teacher supplied.
 7. A build that fails leaves my files as they were, and a damaged dictionary is refused.
+8. A word gets the same reading whether I write its tones as marks or as digits.
 
 ## Other rules
 - `--lesson` is required, so that forgetting it can't show later words. It includes that lesson.
@@ -24,10 +25,15 @@
 - A lookup that finds nothing doesn't say whether a later lesson has a match.
 - Only listed words are offered: listing 银行 doesn't make 行 a word. A word whose two readings both
   fit is offered once for each.
-- A listed syllable has to be one of Mandarin's (src/spellings.txt), and has one mark or one digit. A
-  word of several syllables with no tone at all is refused, since its tones were probably forgotten.
+- A listed syllable has to be one of Mandarin's (src/spellings.txt), and has one mark or one digit,
+  unless the digit follows the r of 儿. A word of several syllables with no tone at all is refused,
+  since its tones were probably forgotten.
 - `u` isn't ü after l or n, so `nu` doesn't find 女, and `lue` doesn't find 略. After j, q, x and y
   they're the same.
 - 哪儿 listed as `nǎr` is typed `nar`, and not `naer`.
+- A mark on the r of 儿 counts as a digit after it does, so `nař` is nǎr. A listed r with a tone from
+  1 to 4 is a mistake if it begins the word or follows another r.
+- A dictionary that stores a tone on an r, as in `na ř`, opens and is read as it's stored. Building it
+  again mends it.
 - Capitals and full-width letters count as plain ones, and a look-alike radical as its character.
 - `build` replaces only a dictionary or an empty file. The same lists always give the same bytes.

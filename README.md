@@ -34,6 +34,9 @@ each such row and writes nothing. [FORMAT.md](FORMAT.md) describes the file that
 
 - A word is Chinese characters, with one syllable for each. The 儿 of `nǎr` is the syllable `r`.
 - Write tones as marks or digits: `nǐhǎo`, `nǐ hǎo` or `ni3hao3`. A syllable with no tone is neutral.
+- The r of 儿 is always neutral, and a digit from 1 to 4 after it is the tone of the syllable before.
+  So `nǎr`, `nar3`, `nǎr3`, `na3r` and `na3 r5` are one reading. Two different tones (`nǎr4`) are a
+  mistake, and so is such a digit when a break or a digit comes before the r (`na r3`, `na3r2`).
 - Keep pinyin's apostrophe before a, e and o. `wǎn'ān` is wǎn ān, but `wǎnān` is wǎ nān.
 - Give each reading of a word its own row. A repeated row counts from its earliest lesson.
 

@@ -1,3 +1,4 @@
+import codec
 import ./encoder
 import ./samples { Word, entries_from, entries_of, row_of }
 
@@ -29,6 +30,15 @@ test "a search passes by the branches that it's told to" {
   })
 
   expect found.map(entry => row_of(entry)) == ["好,hǎo,1"]
+}
+
+test "a file that an earlier version wrote with a tone on an r still opens" {
+  hex =
+    "8950494e59494e01 0f7f6e8e 02000000 6e610000000005 72000000000003 02000000 3f510000 ea540000"
+      + "0100 00000000 0000 36000000 0100 00000000 0100 42000000"
+      + "0000 01000000 01000000 00000000 01000000 00000000"
+  file = codec.from_hex(hex.replace(" ", "")) else panic("it's hex")
+  expect read_all(file).map(entry => row_of(entry)) == ["哪儿,na ř,1"]
 }
 
 test "another kind of file is refused" {

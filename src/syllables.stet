@@ -1,6 +1,6 @@
 // Mandarin's syllables: dividing a listed word's pinyin into them, and writing them with marks.
 import unicode
-import ./letters { Letter, Tone }
+import ./letters { Letter, NotPinyin, Tone }
 
 pub const max_spelling_size = 6  // As in zhuang.
 
@@ -20,9 +20,13 @@ pub fn Syllable.of(spelling: [u8], tone: Tone) -> Syllable? {
   Syllable { spelling: try Spelling.of(copy spelling), tone }
 }
 
+// Whether this is the r of 儿, which is spoken as the end of the syllable before it.
+pub fn Syllable.is_suffix(self) -> Bool { @spelling == "r".bytes and @tone == :neutral }
+
 pub table BadReading | message: Str {
   not_syllables      | "can't be divided into Mandarin syllables"
   no_tones           | "has no tones: if they're all neutral, write 5 after each syllable"
+  toned_r            | "gives a tone to the r of 儿, which is always neutral"
 }
 
 // Divides a word's pinyin as a textbook's reader would. A syllable with no tone is neutral.
@@ -38,7 +42,13 @@ pub fn parse_reading(text: Str) -> List<Syllable> {
   var reading = List<Syllable>(), rest = written[..]
   while not rest.is_empty() {
     spelling = first_spelling(rest) else fail BadReading.not_syllables
-    reading.push(Syllable { spelling, tone: tone_of(rest[..spelling.size]) })
+    var tone = tone_of(rest[..spelling.size])
+    if spelling == "r".bytes and tone != :neutral {
+      pass_tone_back(edit reading, written[..written.size - rest.size], tone)
+      tone = :neutral
+    }
+
+    reading.push(Syllable { spelling, tone })
     rest = rest[spelling.size..]
   }
 
@@ -46,6 +56,17 @@ pub fn parse_reading(text: Str) -> List<Syllable> {
   if reading.size > 1 and written.all(letter => letter.tone is none) { fail BadReading.no_tones }
 
   reading
+}
+
+// A tone digit goes at the end of what's spoken, so nǎr is written nar3. Gives such a tone to the
+// syllable before the r. `reading` and `before` are the syllables and the letters up to the r.
+fn pass_tone_back(edit reading: List<Syllable>, before: [Letter], tone: Tone) {
+  edit previous = reading.last() else fail BadReading.toned_r
+  if before[before.size - 1].ends_syllable or previous.is_suffix() { fail BadReading.toned_r }
+
+  // A 5 would have ended the syllable, so here neutral means that it has no mark.
+  if previous.tone != :neutral and previous.tone != tone { fail NotPinyin.two_tones }
+  previous.tone = tone
 }
 
 // Returns the longest syllable that the letters begin with. Pinyin puts an apostrophe before a
@@ -85,8 +106,7 @@ fn tone_of(piece: [Letter]) -> Tone {
 pub fn with_marks(reading: [Syllable]) -> Text {
   var text = ""
   for syllable in reading {
-    is_suffix = syllable.spelling == "r".bytes and syllable.tone == :neutral
-    if not text.is_empty() and not is_suffix { text.add(" ") }
+    if not text.is_empty() and not syllable.is_suffix() { text.add(" ") }
     marked = marked_position(syllable.spelling)
     for at, letter in syllable.spelling {
       text.push_char(if letter == 'v' { 'ü' } else { Char(letter) })

@@ -53,6 +53,12 @@ test "a 5 or 0 after the r of 儿 is its own tone" {
   expect numbered(each("nar5", "nar0")) == "na5 r5"
 }
 
+test "a tone after the r of 儿 is refused unless the syllable before can take it" {
+  expect parse_reading(each("nǎr4", "nǎr̀")) fails NotPinyin.two_tones
+  expect parse_reading(each("na r3", "na'r3", "nǎ-r3", "na ř")) fails BadReading.toned_r
+  expect parse_reading(each("na3r2", "na3r3", "na5r3", "r3", "narr3")) fails BadReading.toned_r
+}
+
 test "a misspelled syllable is refused" {
   expect parse_reading(each("hǎoo'x", "nhǎo", "bv3", "shong1", "i1")) fails BadReading.not_syllables
 }
@@ -63,11 +69,15 @@ test "marks go where a textbook puts them" {
   expect with_marks(parse_reading("yi4 dian3 r5")) == "yì diǎnr"
 }
 
-test "every syllable reads back from its marks" {
+test "every syllable reads back from its marks, but r only as neutral" {
   for spelling in spellings {
     for tone in Tone.all {
       syllable = Syllable.of(spelling, tone) else panic("it's in the list")
-      expect parse_reading(with_marks([syllable])) == [syllable]
+      if spelling == "r".bytes and tone != :neutral {
+        expect parse_reading(with_marks([syllable])) fails BadReading.toned_r
+      } else {
+        expect parse_reading(with_marks([syllable])) == [syllable]
+      }
     }
   }
 }
