@@ -38,6 +38,20 @@ test "a tone has to be that of the syllable that it's typed in" {
   expect initials("ma5", "mā") is none
 }
 
+test "a tone after the r of 儿 is that of the syllable before, unless a break comes between" {
+  expect initials(each("nar3", "nǎr3", "nař"), "nǎr") == 0
+  expect initials("nr3", "nǎr") == 1
+  expect initials("ger1men", "gērmen") == 0
+  expect initials(each("nar3", "nr3", "na'r4", "na4r4", "nǎr4", "nàr3"), "nàr") is none
+  expect initials("yidianr4", "yìdiǎnr") is none
+}
+
+test "an r that's an initial keeps its own tone, and so does the r of 儿 with a 5 or 0" {
+  expect initials(each("nar4", "na'r4", "nǎr4"), "nǎ rù") == 1
+  expect initials("nar3", "nǎ rù") is none
+  expect initials(each("nar5", "nar0", "na'r5", "na3r5"), "nǎr") == 0
+}
+
 test "letters with very many divisions are quick" {
   // Each three syllables can take "nanan" as n-a-nan or as nan-a-n.
   expect initials("nanan".repeat(60), "nan2 an1 nan2 ".repeat(60)) is not none

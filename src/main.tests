@@ -111,6 +111,23 @@ test "a list can have a tone digit after the r of 儿" with scenarios {
   })
 }
 
+test "a lookup can have a tone digit after the r of 儿" with scenarios {
+  with_r_class(() => {
+    expect run_command("lookup class.dict nar3 -l 2")
+      == printed("1  哪儿  nǎr  lesson 1  complete\n")
+    expect run_command("lookup class.dict nr3 -l 2")
+      == printed("1  哪儿  nǎr  lesson 1  initials\n")
+    expect run_command("lookup class.dict nar4 -l 2")
+      == printed("1  那儿  nàr    lesson 1  complete\n2  纳入  nà rù  lesson 2  initials\n")
+    expect run_command(`lookup class.dict "na'r4" -l 2`)
+      == printed("1  纳入  nà rù  lesson 2  initials\n")
+    expect run_command("lookup class.dict ydr3 -l 2")
+      == printed("1  一点儿  yì diǎnr  lesson 2  initials\n")
+    expect run_command("lookup class.dict nǎr4 -l 2").exit_code == 1
+    expect run_command("lookup class.dict er4 -l 2") == printed("1  二  èr  lesson 1  complete\n")
+  })
+}
+
 test "a row that gives two tones, or gives the r of 儿 its own, is a mistake" with scenarios {
   with_class(() => {
     write_file(
