@@ -29,6 +29,16 @@ test "a reading that's taught later isn't offered early for a character that's k
 
 // The model tries every way to cut the typed text, and shares no code with the program.
 
+// Returns all that can be typed after a part's spelling or its initial.
+fn model_endings(part: samples.Part) -> List<Text> {
+  plain: List<Text> = ["", "'", "{part.pitch}"]
+  if not part.has_r { return plain }
+
+  var endings = plain.flat_map(ending => ["r", "r'", "r5"].map(r => ending + r))
+  endings.push("r{part.pitch}")
+  endings
+}
+
 // Returns the number of initials in each way that the text can be typed for these parts.
 fn model_divisions(typed: Str, parts: [samples.Part]) -> List<Int> {
   part = parts.first() else return if typed.is_empty() { [0] } else { [] }
@@ -39,7 +49,7 @@ fn model_divisions(typed: Str, parts: [samples.Part]) -> List<Int> {
 
   var counts = List<Int>()
   for (form, cost) in forms {
-    for ending in ["", "'", "{part.pitch}"] {
+    for ending in model_endings(part) {
       if typed.strip_prefix(form + ending) is some(rest) {
         counts.extend(model_divisions(rest, parts[1..]).map(count => count + cost))
       }
@@ -66,7 +76,16 @@ fn model(listed: [Word], typed: Str, lesson: Int) -> List<(Int, Int, Int)> {
 }
 
 type Ending = nothing | apostrophe | right_tone | any_tone(Pitch)
-type Typing { size: u8, ending: Ending }
+type Typing { size: u8, ending: Ending, after_r: Ending }
+
+fn Ending.typed_for(self, part: samples.Part) -> Text {
+  match self {
+    :nothing => ""
+    :apostrophe => "'"
+    :right_tone => "{part.pitch}"
+    :any_tone(pitch) => "{pitch}"
+  }
+}
 
 // Random letters would seldom match, so each query is a listed word, typed more or less well.
 fn type_badly(word: Word, habits: [Typing; 3]) -> Text {
@@ -74,12 +93,8 @@ fn type_badly(word: Word, habits: [Typing; 3]) -> Text {
   for at, part in word.parts {
     size = Int(habits[at].size) % 4
     typed.add(if size == 0 { part.sound.name } else { part.sound.name.first_bytes(size) })
-    match habits[at].ending {
-      :nothing => {}
-      :apostrophe => typed.add("'")
-      :right_tone => typed.add("{part.pitch}")
-      :any_tone(pitch) => typed.add("{pitch}")
-    }
+    typed.add(habits[at].ending.typed_for(part))
+    if part.has_r { typed.add("r{habits[at].after_r.typed_for(part)}") }
   }
 
   typed
@@ -96,8 +111,8 @@ test "lookups agree with a model" (listed: List<Word>, habits: [Typing; 3], less
   }
 }
 
-test "every short query agrees with the model, on every word of two sounds" {
-  parts = samples.Sound.all.map(sound => samples.Part { glyph: 0, sound, pitch: 3 })
+// Tries every query of up to four keys, on every word of one or two parts.
+fn expect_short_queries_agree(parts: [samples.Part], keys: [Str]) {
   var listed = List<Word>()
   for first in parts {
     listed.push(Word { parts: [first], lesson: 1 })
@@ -108,8 +123,7 @@ test "every short query agrees with the model, on every word of two sounds" {
   opened = dictionary.open(file)
   var queries: List<Text> = [""]
   for _ in 0..4 {
-    queries =
-      queries.flat_map(query => ["a", "n", "z", "h", "xi", "n'", "a3"].map(key => query + key))
+    queries = queries.flat_map(query => keys.map(key => query + key))
     for typed in queries {
       offers = look_up(opened, letters.parse(typed), 1)
       expect offers.map(
@@ -117,4 +131,20 @@ test "every short query agrees with the model, on every word of two sounds" {
       ) == model(listed, typed, 1)
     }
   }
+}
+
+test "every short query agrees with the model, on every word of two sounds" {
+  parts = samples.Sound.all.map(sound => samples.Part { glyph: 0, sound, pitch: 3 })
+  expect_short_queries_agree(parts, ["a", "n", "z", "h", "xi", "n'", "a3"])
+}
+
+test "every short query with an r agrees with the model, whichever r it is" {
+  var parts = List<samples.Part>()
+  for sound in [samples.Sound.e, :er, :ru] {
+    for pitch in 3..=4 {
+      for has_r in [false, true] { parts.push(samples.Part { glyph: 0, sound, pitch, has_r }) }
+    }
+  }
+
+  expect_short_queries_agree(parts, ["e", "e'", "e3", "r", "r3", "r4", "r5"])
 }

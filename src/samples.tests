@@ -15,19 +15,22 @@ pub fn row_of(entry: Entry) -> Text {
   "{entry.word()},{syllables.with_marks(entry.reading)},{entry.lesson}"
 }
 
-// Generated words use a few syllables that overlap in awkward ways, and a few characters.
-pub type Sound = a | an | n | na | nan | xi | xian | za | zha | ha
+// Generated words use a few syllables that overlap in awkward ways, and a few characters. A part
+// is one of them, which the r of 儿 may follow.
+pub type Sound = a | an | n | na | nan | xi | xian | za | zha | ha | e | er | ru
 pub type Pitch = Int where 3 <= it <= 5
 pub type Glyph = Int where 0 <= it <= 2
-pub data Part { glyph: Glyph, sound: Sound, pitch: Pitch }
+pub data Part { glyph: Glyph, sound: Sound, pitch: Pitch, has_r: Bool = false }
 pub type Parts = List<Part> where 1 <= it.size <= 3
 pub type Week = Int where 0 <= it <= 3
 pub data Word { parts: Parts, lesson: Week }
 
-pub fn Word.characters(self) -> Text { @parts.map(part => ["一", "好", "𠮷"][part.glyph]).join("") }
+pub fn Word.characters(self) -> Text {
+  @parts.map(part => ["一", "好", "𠮷"][part.glyph] + if part.has_r { "儿" } else { "" }).join("")
+}
 
 pub fn Word.pinyin(self) -> Text {
-  @parts.map(part => "{part.sound.name}{part.pitch}").join(" ")
+  @parts.map(part => "{part.sound.name}{part.pitch}" + if part.has_r { "r5" } else { "" }).join(" ")
 }
 
 pub fn entries_from(generated: [Word]) -> List<Entry> {
