@@ -46,6 +46,9 @@ each such row and writes nothing. [FORMAT.md](FORMAT.md) describes the file that
 - An apostrophe, a space or a hyphen ends a syllable.
 - A tone is optional. It's a mark, or a digit after the syllable or its initial: 1 to 4, and 5 or 0
   for the neutral tone.
+- A digit from 1 to 4 after the r of 儿 is the tone of the syllable before, if no break or digit comes
+  between them. So `nar3` and `nr3` find 哪儿, but `na'r3` doesn't. An r that's an initial keeps its
+  own tone, so `nar4` finds both 那儿 and 纳入.
 - Type ü as `v`, `ü` or `u:`.
 
 Complete spellings come first, and then the words with the fewest initials. Ties go to the earlier

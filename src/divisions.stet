@@ -1,6 +1,6 @@
 // Divides typed letters among a reading's syllables. Each syllable takes either its complete
 // spelling or just its initial, so "nihao", "nih" and "nh" can all be divided for nǐ hǎo.
-import ./letters { Letter }
+import ./letters { Letter, Tone }
 import ./syllables { Syllable }
 
 // The ways to divide the first letters among the syllables so far. Each key is a number of letters
@@ -15,20 +15,31 @@ pub fn start() -> Divisions {
   Map.of_pairs([(0, 0)])
 }
 
-// Gives the next letters to one more syllable, in every way that fits.
-pub fn advance(typed: [Letter], divisions: Divisions, syllable: Syllable) -> Divisions {
+// Gives the next letters to one more syllable, in every way that fits. `previous` is the tone of
+// the syllable before it, if there is one.
+pub fn advance(
+  typed: [Letter],
+  divisions: Divisions,
+  previous: Tone?,
+  syllable: Syllable,
+) -> Divisions {
   claim every end, total in result {
     any used, initials in divisions {
-      can_take(typed, used, end, syllable) and total == initials + cost(end - used, syllable)
+      can_take(typed, used, end, previous, syllable)
+        and total == initials + cost(end - used, syllable)
     }
   }
 
-  claim extends_all(typed, divisions, syllable, result)
+  claim extends_all(typed, divisions, previous, syllable, result)
 
   var next = Map<Size, Size>()
   for used, initials in divisions {
+    // The r of 儿 can carry the tone of the syllable that runs into it, as in nar3.
+    is_joined =
+      syllable.is_suffix() and typed.get(used - 1) is some(last) and not last.ends_syllable
+    carried = if is_joined { previous } else { none }
     for end in used + 1..min(used + syllable.spelling.size, typed.size) + 1 {
-      if not fits(typed[used..end], syllable) { continue }
+      if not fits(typed[used..end], syllable, carried) { continue }
       total = if end - used == syllable.spelling.size { initials } else { initials + 1 }
       if next.get(end) is some(fewest) and fewest <= total { continue }
       next[end] = total
@@ -53,20 +64,21 @@ pub fn fewest_initials(typed: [Letter], reading: [Syllable]) -> Int? {
     invariant every used, initials in divisions { divides(typed, used, reading[..at], initials) }
     invariant has_best(divisions, typed, reading[..at])
 
-    divisions = advance(typed, divisions, syllable)
+    divisions = advance(typed, divisions, reading[..at].last()?.tone, syllable)
   }
 
   divisions.get(typed.size)
 }
 
 // Whether these letters can stand for the syllable. An initial is a first letter, or zh, ch or sh.
-fn fits(piece: [Letter], syllable: Syllable) -> Bool {
+// A tone on them has to be the syllable's own, or else `carried`.
+fn fits(piece: [Letter], syllable: Syllable, carried: Tone?) -> Bool {
   require 1 <= piece.size <= syllable.spelling.size
-  claim result == stands_for(piece, syllable)
+  claim result == stands_for(piece, syllable, carried)
 
   for at, letter in piece {
     if letter.ascii != syllable.spelling[at] { return false }
-    if letter.tone is some(tone) and tone != syllable.tone { return false }
+    if letter.tone is some(tone) and tone != syllable.tone and carried != tone { return false }
     if letter.ends_syllable and at < piece.size - 1 { return false }
   }
 
@@ -84,26 +96,49 @@ pub spec fn divides(typed: [Letter], end: Int, reading: [Syllable], initials: In
 
   last = reading.last() else return end == 0 and initials == 0
   any cut in 0..end {
-    can_take(typed, cut, end, last)
+    can_take(typed, cut, end, tone_before_last(reading), last)
       and divides(typed, cut, reading[..reading.size - 1], initials - cost(end - cut, last))
   }
 }
 
-spec fn can_take(typed: [Letter], from: Int, end: Int, syllable: Syllable) -> Bool {
-  0 <= from < end <= typed.size and stands_for(typed[from..end], syllable)
+spec fn tone_before_last(reading: [Syllable]) -> Tone? {
+  if reading.size < 2 { none } else { reading[reading.size - 2].tone }
+}
+
+spec fn can_take(
+  typed: [Letter],
+  from: Int,
+  end: Int,
+  previous: Tone?,
+  syllable: Syllable,
+) -> Bool {
+  0 <= from < end <= typed.size
+    and stands_for(
+      typed[from..end],
+      syllable,
+      if is_joined_r(typed, from, syllable) { previous } else { none },
+    )
+}
+
+// Whether the syllable is the r of 儿, and is typed at `at` with no break before it.
+spec fn is_joined_r(typed: [Letter], at: Int, syllable: Syllable) -> Bool {
+  syllable.spelling == "r".bytes
+    and syllable.tone == :neutral
+    and 0 < at <= typed.size
+    and not typed[at - 1].ends_syllable
 }
 
 spec fn cost(size: Int, syllable: Syllable) -> Int {
   if size == syllable.spelling.size { 0 } else { 1 }
 }
 
-spec fn stands_for(piece: [Letter], syllable: Syllable) -> Bool {
+spec fn stands_for(piece: [Letter], syllable: Syllable, carried: Tone?) -> Bool {
   spelling = syllable.spelling
   1 <= piece.size <= spelling.size
     and (piece.size == spelling.size or piece.size == 1 or (piece.size == 2 and spelling[1] == 'h'))
     and every at in 0..piece.size {
       piece[at].ascii == spelling[at]
-        and (piece[at].tone is none or piece[at].tone == syllable.tone)
+        and (piece[at].tone is none or piece[at].tone == syllable.tone or piece[at].tone == carried)
         and (not piece[at].ends_syllable or at == piece.size - 1)
     }
 }
@@ -111,7 +146,7 @@ spec fn stands_for(piece: [Letter], syllable: Syllable) -> Bool {
 // Where the last syllable's letters begin, in one of the divisions.
 spec fn last_cut(typed: [Letter], end: Int, reading: [Syllable], initials: Int) -> Int {
   require reading.size > 0, divides(typed, end, reading, initials)
-  claim can_take(typed, result, end, reading[reading.size - 1])
+  claim can_take(typed, result, end, tone_before_last(reading), reading[reading.size - 1])
   claim divides(
     typed,
     result,
@@ -121,7 +156,7 @@ spec fn last_cut(typed: [Letter], end: Int, reading: [Syllable], initials: Int) 
 
   last = reading[reading.size - 1]
   range_list(0, end).first_where(cut => {
-    can_take(typed, cut, end, last)
+    can_take(typed, cut, end, tone_before_last(reading), last)
       and divides(typed, cut, reading[..reading.size - 1], initials - cost(end - cut, last))
   }) else never
 }
@@ -181,12 +216,13 @@ spec fn has_as_good(divisions: Divisions, used: Int, initials: Int) -> Bool {
 spec fn extends_all(
   typed: [Letter],
   before: Divisions,
+  previous: Tone?,
   syllable: Syllable,
   after: Divisions,
 ) -> Bool {
   every used, initials in before {
     every end in 0..=typed.size {
-      if can_take(typed, used, end, syllable) {
+      if can_take(typed, used, end, previous, syllable) {
         has_as_good(after, end, initials + cost(end - used, syllable))
       }
     }

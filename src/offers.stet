@@ -1,13 +1,16 @@
 // Decides which words to offer for some typed letters, and in what order.
 import ./dictionary { Dictionary }
-import ./divisions { divides }
-import ./letters { Letter }
+import ./divisions { Divisions, divides }
+import ./letters { Letter, Tone }
 import ./words { Entry, Lesson }
 
 pub data Offer {
   entry: Entry,
   initials: Int,  // How many of its syllables were typed only by their initials.
 }
+
+// How the letters can be divided among the syllables down to a node, and the last one's tone.
+type Progress { divisions: Divisions, tone: Tone? = none }
 
 pub fn look_up(dictionary: Dictionary, typed: [Letter], lesson: Lesson) -> List<Offer> {
   claim if succeeds {
@@ -23,9 +26,9 @@ pub fn look_up(dictionary: Dictionary, typed: [Letter], lesson: Lesson) -> List<
   claim if succeeds { is_ranked(result) }
 
   // The search only saves work, by leaving out the branches that the letters can't begin with.
-  candidates = dictionary.search(divisions.start(), (so_far, syllable) => {
-    next = divisions.advance(typed, so_far, syllable)
-    if next.is_empty() { none } else { next }
+  candidates = dictionary.search(Progress { divisions: divisions.start() }, (so_far, syllable) => {
+    next = divisions.advance(typed, so_far.divisions, so_far.tone, syllable)
+    if next.is_empty() { none } else { Progress { divisions: next, tone: syllable.tone } }
   })
 
   choose(candidates, typed, lesson)
