@@ -62,7 +62,8 @@ pub fn parse_reading(text: Str) -> List<Syllable> {
 // syllable before the r. `reading` and `before` are the syllables and the letters up to the r.
 fn pass_tone_back(edit reading: List<Syllable>, before: [Letter], tone: Tone) {
   edit previous = reading.last() else fail BadReading.toned_r
-  if before[before.size - 1].ends_syllable or previous.is_suffix() { fail BadReading.toned_r }
+  is_joined = before.last() is some(last) and not last.ends_syllable
+  if not is_joined or previous.is_suffix() { fail BadReading.toned_r }
 
   // A 5 would have ended the syllable, so here neutral means that it has no mark.
   if previous.tone != :neutral and previous.tone != tone { fail NotPinyin.two_tones }
