@@ -57,10 +57,14 @@ lesson, and then to the order of the lists.
 ## What's proved
 - No word in a lookup's answer, or in a character's readings, is from a later lesson.
 - Every word that's offered fits the letters, with a syllable ending at each break, and each tone
-  that of its syllable. Turning the typed text into letters, breaks and tones is only tested.
+  that of its syllable, or on the r of 儿, that of the syllable before. A tone never applies to a
+  syllable that an earlier break has ended. Turning the typed text into letters, breaks and tones is
+  only tested.
 - Words with fewer initials come first, and a word has none exactly when every letter was typed.
 - Of the words that the search of the tree finds, each one that's learned and fits is offered, by its
   best division. That the search finds them all is only tested, against a model.
+- A reading from a list never has a tone from 1 to 4 on the r of 儿. Where that tone goes is only
+  tested.
 - Merging repeated rows loses no reading, and doesn't move one to a later lesson. `readings` finds
   every reading of a character in the learned words that it's given.
 - No dictionary file, however damaged, makes its reader panic.
@@ -68,6 +72,7 @@ lesson, and then to the order of the lists.
 
 ## What's only tested
 - Reading word lists, the order of ties, and what's printed.
+- A listed word gets the same reading by marks as by digits, if it keeps pinyin's apostrophes.
 - A dictionary gives back the words, readings and lessons that it was built from.
 - A file that's cut short or has a changed bit is refused. Its checksum is checked on every run.
 - `build` never replaces a word list. If it's killed or the power fails, the dictionary is the old

@@ -187,6 +187,32 @@ pub proof fn tones_are_kept(typed: [Letter], end: Int, reading: [Syllable], init
   tones_are_kept(typed, cut, reading[..reading.size - 1], initials - cost(end - cut, last))
 }
 
+// A tone never reaches back across a break: after n breaks, it's the tone of a syllable that comes
+// after the first n.
+pub proof fn tones_stay_after_breaks(
+  typed: [Letter],
+  end: Int,
+  reading: [Syllable],
+  initials: Int,
+  at: Int,
+) {
+  require divides(typed, end, reading, initials), 0 <= at < end <= typed.size
+  claim if typed[at].tone is some(tone) {
+    any index in typed[..at].count(letter => letter.ends_syllable)..reading.size {
+      reading[index].tone == tone
+    }
+  }
+
+  last = reading.last() else return
+  cut = last_cut(typed, end, reading, initials)
+  earlier = reading[..reading.size - 1]
+  if at < cut {
+    tones_stay_after_breaks(typed, cut, earlier, initials - cost(end - cut, last), at)
+  } else if cut > 0 {
+    breaks_are_kept(typed, cut, earlier, initials - cost(end - cut, last))
+  }
+}
+
 // A match counts as complete exactly when no letter of the word was left out.
 pub proof fn complete_means_every_letter(
   typed: [Letter],
