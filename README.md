@@ -63,8 +63,8 @@ lesson, and then to the order of the lists.
 - Words with fewer initials come first, and a word has none exactly when every letter was typed.
 - Of the words that the search of the tree finds, each one that's learned and fits is offered, by its
   best division. That the search finds them all is only tested, against a model.
-- A reading from a list never has a tone from 1 to 4 on the r of 儿. Where that tone goes is only
-  tested.
+- Dividing a listed word's pinyin into syllables never leaves a tone from 1 to 4 on the r of 儿.
+  Where that tone goes, and which rows are refused, is only tested.
 - Merging repeated rows loses no reading, and doesn't move one to a later lesson. `readings` finds
   every reading of a character in the learned words that it's given.
 - No dictionary file, however damaged, makes its reader panic.
