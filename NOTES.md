@@ -1,13 +1,7 @@
 # Notes
 
 ## Open questions
-- **Should a lookup put words together into a sentence?** SPEC.md speaks of offering words, so for
-  now an offer is one listed word that accounts for every typed letter. `woshi` finds nothing unless
-  我是 is in a list, and `ni` doesn't offer 你好.
-- **Which comes first among equally good matches?** SPEC.md doesn't say. For now it's the earlier
-  lesson, so that a new lesson never reorders the words that a pupil already knows.
-- **Should a tone that changes in speech match?** For now only the listed tone does. A teacher who
-  wants both `bu4shi4` and `bu2shi4` lists 不是 twice.
+None.
 
 ## Rules that must always hold
 1. My apostrophe always ends a syllable: `xi'an` never gives me 先, and `na'r4` never 那儿.
@@ -20,6 +14,10 @@
 8. A word gets the same reading whether I write its tones as marks or as digits.
 
 ## Other rules
+- A plain lookup offers single listed words. `woshi` finds nothing unless 我是 is in a list, and `ni`
+  doesn't offer 你好.
+- Only a listed tone matches, even if it changes in speech. A teacher who wants both `bu4shi4` and
+  `bu2shi4` lists 不是 twice.
 - `--lesson` is required, so that forgetting it can't show later words. It includes that lesson.
 - A lesson is a whole number from 0 to 4294967295. A dictionary's offsets have to fit in 32 bits.
 - A lookup that finds nothing doesn't say whether a later lesson has a match.
