@@ -17,6 +17,8 @@ pub data Entry {
 pub fn characters_of(word: Str) -> List<Char> { unicode.nfkc(word).char_list() }
 
 pub fn Entry.word(self) -> Text {
+  claim result.char_list() == @characters
+
   var text = ""
   for character in @characters { text.push_char(character) }
   text
