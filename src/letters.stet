@@ -28,11 +28,48 @@ pub table NotPinyin | message: Str {
 }
 
 pub fn parse(text: Str) -> List<Letter> {
-  var letters = List<Letter>()
+  spec written = unicode.nfkd(text).char_list().map(symbol => symbol.lower_ascii())
+
+  // All pinyin is accepted, and nothing else is.
+  claim succeeds == (written.any(is_letter) and is_pinyin(written))
+
+  // The letters are those that were written, each with just the break and the tone that follow it.
+  claim if succeeds {
+    result.size == written.count(is_letter) and every index, letter in result {
+      has_break_and_tone(letter, after_letter(written, index))
+        and letter.ascii == usual_spelling(written, index)
+    }
+  }
+
+  // No apostrophe or tone is ever dropped, or moved to another letter.
+  claim if succeeds {
+    every at, symbol in written {
+      previous = result.get(written[..at].count(is_letter) - 1)
+      (if is_separator(symbol) and previous is some(letter) { letter.ends_syllable })
+        and (if tone_of(symbol) is some(tone) { previous is some(letter) and letter.tone == tone })
+    }
+  }
+
+  // The neutral tone has no mark, so it can only be written as a digit.
+  claim if succeeds {
+    every letter in result {
+      if letter.tone == :neutral { letter.ends_syllable }
+    }
+  }
 
   // NFKD takes accents off their letters, and turns a Chinese keyboard's wide letters into ASCII.
-  for symbol in unicode.nfkd(text).chars { add_symbol(edit letters, symbol.lower_ascii()) }
+  var symbols = unicode.nfkd(text).char_list()
+  for edit symbol in symbols { symbol = symbol.lower_ascii() }
+  prove symbols == written
+  var letters = read_symbols(symbols)
   if letters.is_empty() { fail NotPinyin.empty }
+  prove every at, symbol in written {
+    if not is_letter(symbol) and written[..at].count(is_letter) > 0 {
+      after_letter(written, written[..at].count(is_letter) - 1).has(symbol)
+    }
+  } by {
+    is_after_its_letter(written, at)
+  }
 
   // After j, q, x and y, pinyin writes ü as u.
   for at in 1..letters.size {
@@ -44,7 +81,29 @@ pub fn parse(text: Str) -> List<Letter> {
   letters
 }
 
+fn read_symbols(symbols: [Char]) -> List<Letter> {
+  claim succeeds == is_pinyin(symbols)
+  claim if succeeds { are_read_as(symbols, result) }
+
+  var letters = List<Letter>()
+  for at, symbol in symbols {
+    invariant is_pinyin(symbols[..at]) and are_read_as(symbols[..at], letters)
+
+    add_symbol(edit letters, symbol)
+  }
+
+  letters
+}
+
 fn add_symbol(edit letters: List<Letter>, symbol: Char) {
+  claim every before: List<Char> {
+    if are_read_as(before, old letters) { succeeds == can_follow(before, symbol) }
+  }
+
+  claim every before: List<Char> {
+    if succeeds and are_read_as(before, old letters) { are_read_as(before + [symbol], letters) }
+  }
+
   match symbol {
     'a'..='z' => letters.push(Letter { ascii: u8(Int(symbol)) })
     // Phones and word processors curl an apostrophe as it's typed.
@@ -76,4 +135,82 @@ fn set_tone(edit letters: List<Letter>, tone: Tone) {
   if last.ends_syllable { fail NotPinyin.stray_tone }
   if last.tone is some(earlier) and earlier != tone { fail NotPinyin.two_tones }
   last.tone = tone
+}
+
+// What written pinyin means, for the claims.
+
+spec fn is_letter(symbol: Char) -> Bool { symbol is 'a'..='z' }
+spec fn is_separator(symbol: Char) -> Bool { symbol is '\'' | '’' | '‘' | 'ʼ' | ' ' | '-' }
+spec fn is_break(symbol: Char) -> Bool { is_separator(symbol) or symbol is '0'..='5' }
+spec fn is_dots(symbol: Char) -> Bool { symbol is ':' | '\u{308}' }
+
+spec fn tone_of(symbol: Char) -> Tone? {
+  match symbol {
+    '1' | '\u{304}' => :level
+    '2' | '\u{301}' => :rising
+    '3' | '\u{30c}' => :dipping
+    '4' | '\u{300}' => :falling
+    '5' | '0' => :neutral
+    else => none
+  }
+}
+
+// The symbols between the letter with this index and the next letter.
+spec fn after_letter(symbols: [Char], index: Int) -> [Char] {
+  claim if index >= symbols.count(is_letter) { result.size == 0 }
+
+  last = symbols.last() else return []
+  earlier = symbols[..symbols.size - 1]
+  belongs = not is_letter(last) and earlier.count(is_letter) == index + 1
+  after_letter(earlier, index) + if belongs { [last] } else { [] }
+}
+
+// The letter with this index, with v for a u that has its two dots.
+spec fn spelling(symbols: [Char], index: Int) -> Int {
+  letter = symbols.filter(is_letter).get(index) else return 0
+  if after_letter(symbols, index).any(is_dots) { Int('v') } else { Int(letter) }
+}
+
+spec fn usual_spelling(symbols: [Char], index: Int) -> Int {
+  if spelling(symbols, index) == 'v' and spelling(symbols, index - 1) is 'j' | 'q' | 'x' | 'y' {
+    Int('u')
+  } else {
+    spelling(symbols, index)
+  }
+}
+
+// Whether the letter has just the break and the tone that are written after it.
+spec fn has_break_and_tone(letter: Letter, after: [Char]) -> Bool {
+  letter.ends_syllable == after.any(is_break)
+    and (every symbol in after { tone_of(symbol) is none or tone_of(symbol) == letter.tone })
+    and (letter.tone is none or any symbol in after { tone_of(symbol) == letter.tone })
+}
+
+spec fn are_read_as(symbols: [Char], letters: [Letter]) -> Bool {
+  letters.size == symbols.count(is_letter) and every index, letter in letters {
+    has_break_and_tone(letter, after_letter(symbols, index))
+      and letter.ascii == spelling(symbols, index)
+  }
+}
+
+spec fn is_pinyin(symbols: [Char]) -> Bool {
+  every at, symbol in symbols { can_follow(symbols[..at], symbol) }
+}
+
+// A tone or the two dots need a letter that no break has ended, and a letter has only one tone.
+spec fn can_follow(before: [Char], symbol: Char) -> Bool {
+  if is_letter(symbol) or is_separator(symbol) { return true }
+  last = before.count(is_letter) - 1
+  after = after_letter(before, last)
+  if last < 0 or after.any(is_break) { return false }
+  if is_dots(symbol) { return spelling(before, last) == 'u' }
+  tone_of(symbol) is not none
+    and every other in after { tone_of(other) is none or tone_of(other) == tone_of(symbol) }
+}
+
+proof fn is_after_its_letter(symbols: [Char], at: Int) {
+  require 0 <= at < symbols.size, not is_letter(symbols[at])
+  claim after_letter(symbols, symbols[..at].count(is_letter) - 1).has(symbols[at])
+
+  if at < symbols.size - 1 { is_after_its_letter(symbols[..symbols.size - 1], at) }
 }
