@@ -1,5 +1,6 @@
 // Mandarin's syllables: dividing a listed word's pinyin into them, and writing them with marks.
 import unicode
+import ./divisions { can_take, divides }
 import ./letters { Letter, NotPinyin, Tone }
 
 pub const max_spelling_size = 6  // As in zhuang.
@@ -38,9 +39,21 @@ pub fn parse_reading(text: Str) -> List<Syllable> {
     }
   }
 
+  claim if succeeds {
+    letters.parse(text) returns written and is_written_as(result, written, written.size, :neutral)
+  }
+
+  // Typing a word just as it was listed spells it completely.
+  claim if succeeds {
+    letters.parse(text) returns written and divides(written, written.size, result, 0)
+  }
+
   written = letters.parse(text)
   var reading = List<Syllable>(), rest = written[..]
   while not rest.is_empty() {
+    invariant rest.size <= written.size and rest == written[written.size - rest.size..]
+    invariant is_written_as(reading, written, written.size - rest.size, :neutral)
+
     spelling = first_spelling(rest) else fail BadReading.not_syllables
     var tone = tone_of(rest[..spelling.size])
     if spelling == "r".bytes and tone != :neutral {
@@ -55,6 +68,7 @@ pub fn parse_reading(text: Str) -> List<Syllable> {
   // "ma" is how 吗 is written, but "ni hao" has lost its tones.
   if reading.size > 1 and written.all(letter => letter.tone is none) { fail BadReading.no_tones }
 
+  proof written_reading_divides(reading, written, written.size, :neutral)
   reading
 }
 
@@ -74,6 +88,8 @@ fn pass_tone_back(edit reading: List<Syllable>, before: [Letter], tone: Tone) {
 // syllable that begins with a vowel, so fāngàn is fān gàn, and a cut before a vowel is a last
 // resort.
 fn first_spelling(written: [Letter]) -> Spelling? {
+  claim if result is some(spelling) { begins_with(written, spelling) }
+
   var last_resort: Spelling? = none
   for size in reverse 1..min(written.size, max_spelling_size) + 1 {
     piece = written[..size]
@@ -100,6 +116,11 @@ fn can_be_one_syllable(piece: [Letter]) -> Bool {
 }
 
 fn tone_of(piece: [Letter]) -> Tone {
+  claim result == :neutral or any letter in piece { letter.tone == result }
+  claim if piece.count(letter => letter.tone is not none) <= 1 {
+    every letter in piece { letter.tone is none or letter.tone == result }
+  }
+
   piece.filter_map(letter => letter.tone).first() else :neutral
 }
 
@@ -125,4 +146,59 @@ fn marked_position(spelling: [u8]) -> Int {
     else spelling.find('o')
     else spelling.find_last_where(letter => vowels.has(letter))
   vowel else if spelling.starts_with("h") { 1 } else { 0 }
+}
+
+// How a reading is written, for the claims.
+
+// Whether the first `end` letters are the reading's spellings, one after another. Every break is at
+// the end of a syllable, and every tone is that of the syllable that it's written in, or on the r
+// of 儿, of the syllable before. A syllable has no other tone, unless it's neutral.
+//
+// `passed` is the tone that's written on an r of 儿 after these letters, or else neutral.
+spec fn is_written_as(reading: [Syllable], written: [Letter], end: Int, passed: Tone) -> Bool {
+  last = reading.last() else return end == 0 and passed == :neutral
+  earlier = reading[..reading.size - 1]
+  from = end - last.spelling.size
+  if from < 0 or end > written.size or not spells(written[from..end], last.spelling) {
+    return false
+  }
+
+  piece = written[from..end]
+  if passed != :neutral and (last.tone != passed or written[end - 1].ends_syllable) { return false }
+  if last.spelling == "r".bytes {
+    return last.tone == :neutral
+      and is_written_as(earlier, written, from, written[from].tone else :neutral)
+  }
+
+  (every letter in piece { letter.tone is none or letter.tone == last.tone })
+    and (last.tone == passed or any letter in piece { letter.tone == last.tone })
+    and is_written_as(earlier, written, from, :neutral)
+}
+
+spec fn spells(piece: [Letter], spelling: [u8]) -> Bool {
+  piece.size == spelling.size and every at, letter in piece {
+    letter.ascii == spelling[at] and (not letter.ends_syllable or at == piece.size - 1)
+  }
+}
+
+spec fn begins_with(written: [Letter], spelling: [u8]) -> Bool {
+  spelling.size <= written.size
+    and spells(written[..spelling.size], spelling)
+    and written[..spelling.size].count(letter => letter.tone is not none) <= 1
+}
+
+proof fn written_reading_divides(reading: [Syllable], written: [Letter], end: Int, passed: Tone) {
+  require is_written_as(reading, written, end, passed)
+  claim divides(written, end, reading, 0)
+
+  last = reading.last() else return
+  earlier = reading[..reading.size - 1]
+  from = end - last.spelling.size
+  written_reading_divides(
+    earlier,
+    written,
+    from,
+    if last.spelling == "r".bytes { written[from].tone else :neutral } else { :neutral },
+  )
+  prove can_take(written, from, end, earlier.last()?.tone, last)
 }
