@@ -6,7 +6,7 @@ must not panic
 
 import crc
 import cursor { Cursor }
-import ./layout
+import ./layout { Tree, branch_count, child, child_end, syllable_index, word_count, word_start }
 import ./letters { Tone }
 import ./syllables { Syllable, max_spelling_size }
 import ./words { Entry }
@@ -55,7 +55,13 @@ fn read_syllable(edit input: Cursor) -> Syllable {
   Syllable.of(spelling, tone) else fail Unreadable.damaged
 }
 
-pub fn Dictionary.entries(self) -> List<Entry> { @search(true, (state, _) => state) }
+pub fn Dictionary.entries(self) -> List<Entry> {
+  claim if succeeds {
+    every entry: Entry { result.has(entry) == @holds(entry) }
+  }
+
+  @search(true, (state, _) => state)
+}
 
 // Walks down the tree, and returns the entries of each node that it reaches. `step` is given the
 // state at a node and a branch's syllable. It returns the state at the child, or none to pass it
@@ -65,20 +71,74 @@ pub fn Dictionary.search<State: Copy + Owned>(
   start: State,
   step: fn(State, Syllable) -> State?,
 ) -> List<Entry> {
+  claim if succeeds {
+    every entry in result { @holds(entry) }
+  }
+
+  claim if succeeds {
+    every entry: Entry {
+      if @holds(entry) and is_followed(entry.reading, 0, start, step) { result.has(entry) }
+    }
+  }
+
   var found = List<Entry>(), stack = List<Pending<State>>(), path = List<Syllable>()
   var subtree = Subtree { start: @root, end: @file.size }, state = start
   loop {
+    invariant every pending in stack { pending.depth <= path.size }
+    invariant every j in 0..stack.size {
+      every i in 0..j { stack[i].depth <= stack[j].depth }
+    }
+
+    invariant every entry in found { @holds(entry) }
+    invariant every entry: Entry {
+      if @is_below(subtree, path, entry) { @holds(entry) }
+    }
+
+    invariant every pending in stack {
+      every entry: Entry {
+        if @is_along(pending.branch, path[..pending.depth], entry) { @holds(entry) }
+      }
+    }
+
+    invariant every entry: Entry {
+      if @holds(entry) and is_followed(entry.reading, 0, start, step) {
+        found.has(entry)
+          or (@is_below(subtree, path, entry)
+            and is_followed(entry.reading, path.size, state, step))
+          or any pending in stack { @will_reach(pending, path, entry, step) }
+      }
+    }
+
     node = @read_node(subtree, path) catch cursor.Error(_) { fail Unreadable.damaged }
     found.extend(node.entries)
-    for _, branch in reverse node.branches {
+    spec waiting = stack
+    for at, branch in reverse node.branches {
+      invariant waiting.is_prefix_of(stack)
+      invariant every entry: Entry {
+        every index in at..node.branches.size {
+          if @is_along(node.branches[index], path, entry)
+              and is_followed(entry.reading, path.size, state, step) {
+            any pending in stack { @will_reach(pending, path, entry, step) }
+          }
+        }
+      }
+
       if step(state, branch.syllable) is some(next) {
         stack.push(Pending { branch, depth: path.size, state: next })
       }
     }
 
+    prove every entry: Entry {
+      if @holds(entry) and is_followed(entry.reading, 0, start, step) {
+        found.has(entry) or any pending in stack { @will_reach(pending, path, entry, step) }
+      }
+    }
+
     pending = stack.pop() else return found
+    spec earlier = path
     path.truncate(pending.depth)
     path.push(pending.branch.syllable)
+    prove every other in stack { path[..other.depth] == earlier[..other.depth] }
     subtree = pending.branch.subtree
     state = pending.state
   }
@@ -86,13 +146,30 @@ pub fn Dictionary.search<State: Copy + Owned>(
 
 // `path` is the syllables on the way to the node, which are the reading of all its words.
 fn Dictionary.read_node(self, subtree: Subtree, path: [Syllable]) -> Node {
+  claim if succeeds {
+    every entry: Entry {
+      @is_below(subtree, path, entry)
+        == (result.entries.has(entry)
+          or any branch in result.branches { @is_along(branch, path, entry) })
+    }
+  }
+
   var input = cursor.new(@file.slice(subtree.start, subtree.end) else fail Unreadable.damaged)
-  branch_count = input.le16()
-  word_count = input.le32()
-  if path.is_empty() and word_count > 0 { fail Unreadable.damaged }
+  branch_total = input.le16()
+  word_total = input.le32()
+  if path.is_empty() and word_total > 0 { fail Unreadable.damaged }
+  prove branch_total == branch_count(@file, subtree.start)
+    and word_total == word_count(@file, subtree.start)
 
   var branches = List<Branch>()
-  for _ in 0..Int(branch_count) {
+  for index in 0..Int(branch_total) {
+    invariant @is_at(input, subtree.start + 6 + 6 * index, subtree.end)
+    invariant branches.size == index
+    invariant every at, branch in branches {
+      @table.get(syllable_index(@file, subtree.start, at)) == branch.syllable
+        and branch.subtree.start == child(@file, subtree.start, at)
+    }
+
     syllable = @table.get(input.le16()) else fail Unreadable.damaged
     start = input.le32()
     if edit branches.last() is some(previous) {
@@ -105,7 +182,16 @@ fn Dictionary.read_node(self, subtree: Subtree, path: [Syllable]) -> Node {
   }
 
   var entries = List<Entry>()
-  for _ in 0..Int(word_count) { entries.push(@read_entry(edit input, path)) }
+  for index in 0..Int(word_total) {
+    invariant @is_at(input, word_start(@file, subtree.start, path.size, index), subtree.end)
+    invariant entries.size == index
+    invariant every at, entry in entries {
+      entry.reading == path
+        and @tree().has_word(word_start(@file, subtree.start, path.size, at), entry)
+    }
+
+    entries.push(@read_entry(edit input, path))
+  }
 
   node_end = branches.first()?.subtree.start else subtree.end
   if subtree.start + input.position() != node_end { fail Unreadable.damaged }
@@ -113,8 +199,62 @@ fn Dictionary.read_node(self, subtree: Subtree, path: [Syllable]) -> Node {
 }
 
 fn Dictionary.read_entry(self, edit input: Cursor, reading: [Syllable]) -> Entry {
+  claim every start: Int, end: Int {
+    if succeeds and @is_at(old input, start, end) {
+      @is_at(input, start + 8 + 4 * reading.size, end)
+        and result.reading == reading
+        and @tree().has_word(start, result)
+    }
+  }
+
   lesson = input.le32()
   position = input.le32()
   characters = reading.map(_ => @pool.get(input.le32()) else fail Unreadable.damaged)
   Entry { characters, reading, lesson, position }
+}
+
+// What a dictionary holds, for the claims.
+
+pub spec fn Dictionary.holds(self, entry: Entry) -> Bool { @tree().holds(@root, 0, entry) }
+
+// Whether `step` passes by no branch on the way to this reading, from a node at `depth`.
+pub spec fn is_followed<State: Copy + Owned>(
+  reading: [Syllable],
+  depth: Int,
+  state: State,
+  step: fn(State, Syllable) -> State?,
+) -> Bool {
+  decreases reading.size - depth
+
+  syllable = reading.get(depth) else return true
+  if step(state, syllable) returns answer {
+    answer is some(next) and is_followed(reading, depth + 1, next, step)
+  }
+}
+
+spec fn Dictionary.tree(self) -> Tree { Tree { file: @file, table: @table, pool: @pool } }
+
+spec fn Dictionary.is_below(self, subtree: Subtree, path: [Syllable], entry: Entry) -> Bool {
+  path.is_prefix_of(entry.reading) and @tree().holds(subtree.start, path.size, entry)
+}
+
+spec fn Dictionary.is_along(self, branch: Branch, path: [Syllable], entry: Entry) -> Bool {
+  @is_below(branch.subtree, path + [branch.syllable], entry)
+}
+
+spec fn Dictionary.will_reach<State: Copy + Owned>(
+  self,
+  pending: Pending<State>,
+  path: [Syllable],
+  entry: Entry,
+  step: fn(State, Syllable) -> State?,
+) -> Bool {
+  pending.depth <= path.size
+    and @is_along(pending.branch, path[..pending.depth], entry)
+    and is_followed(entry.reading, pending.depth + 1, pending.state, step)
+}
+
+// Whether all that's left to read is this stretch of the file.
+spec fn Dictionary.is_at(self, input: Cursor, start: Int, end: Int) -> Bool {
+  0 <= start <= end <= @file.size and input.rest == @file[start..end]
 }
