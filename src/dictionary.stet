@@ -25,6 +25,21 @@ type Subtree { start: Size, end: Size }
 type Branch { syllable: Syllable, subtree: Subtree }
 type Node { branches: List<Branch>, entries: List<Entry> }
 
+// Decides which branches a search follows.
+pub trait Guide {
+  type State: Copy + Owned
+
+  // Given the state at a node and a branch's syllable, returns the state at the child, or none to
+  // pass it by.
+  step(self, state: Self.State, syllable: Syllable) -> Self.State?
+}
+
+type EveryBranch {}
+
+EveryBranch is Guide {
+  fn step(self, state: Bool, _syllable: Syllable) -> Bool? { state }
+}
+
 // A branch that a search has yet to follow, from a node at `depth`.
 type Pending<State> { branch: Branch, depth: Size, state: State }
 
@@ -60,28 +75,22 @@ pub fn Dictionary.entries(self) -> List<Entry> {
     every entry: Entry { result.has(entry) == @holds(entry) }
   }
 
-  @search(true, (state, _) => state)
+  @search(true, EveryBranch {})
 }
 
-// Walks down the tree, and returns the entries of each node that it reaches. `step` is given the
-// state at a node and a branch's syllable. It returns the state at the child, or none to pass it
-// by.
-pub fn Dictionary.search<State: Copy + Owned>(
-  self,
-  start: State,
-  step: fn(State, Syllable) -> State?,
-) -> List<Entry> {
+// Walks down the tree, and returns the entries of each node that it reaches.
+pub fn Dictionary.search<G: Guide>(self, start: G.State, guide: G) -> List<Entry> {
   claim if succeeds {
     every entry in result { @holds(entry) }
   }
 
   claim if succeeds {
     every entry: Entry {
-      if @holds(entry) and is_followed(entry.reading, 0, start, step) { result.has(entry) }
+      if @holds(entry) and is_followed(entry.reading, 0, start, guide) { result.has(entry) }
     }
   }
 
-  var found = List<Entry>(), stack = List<Pending<State>>(), path = List<Syllable>()
+  var found = List<Entry>(), stack = List<Pending<G.State>>(), path = List<Syllable>()
   var subtree = Subtree { start: @root, end: @file.size }, state = start
   loop {
     invariant every pending in stack { pending.depth <= path.size }
@@ -101,11 +110,11 @@ pub fn Dictionary.search<State: Copy + Owned>(
     }
 
     invariant every entry: Entry {
-      if @holds(entry) and is_followed(entry.reading, 0, start, step) {
+      if @holds(entry) and is_followed(entry.reading, 0, start, guide) {
         found.has(entry)
           or (@is_below(subtree, path, entry)
-            and is_followed(entry.reading, path.size, state, step))
-          or any pending in stack { @will_reach(pending, path, entry, step) }
+            and is_followed(entry.reading, path.size, state, guide))
+          or any pending in stack { @will_reach(pending, path, entry, guide) }
       }
     }
 
@@ -117,20 +126,20 @@ pub fn Dictionary.search<State: Copy + Owned>(
       invariant every entry: Entry {
         every index in at..node.branches.size {
           if @is_along(node.branches[index], path, entry)
-              and is_followed(entry.reading, path.size, state, step) {
-            any pending in stack { @will_reach(pending, path, entry, step) }
+              and is_followed(entry.reading, path.size, state, guide) {
+            any pending in stack { @will_reach(pending, path, entry, guide) }
           }
         }
       }
 
-      if step(state, branch.syllable) is some(next) {
+      if guide.step(state, branch.syllable) is some(next) {
         stack.push(Pending { branch, depth: path.size, state: next })
       }
     }
 
     prove every entry: Entry {
-      if @holds(entry) and is_followed(entry.reading, 0, start, step) {
-        found.has(entry) or any pending in stack { @will_reach(pending, path, entry, step) }
+      if @holds(entry) and is_followed(entry.reading, 0, start, guide) {
+        found.has(entry) or any pending in stack { @will_reach(pending, path, entry, guide) }
       }
     }
 
@@ -217,18 +226,18 @@ fn Dictionary.read_entry(self, edit input: Cursor, reading: [Syllable]) -> Entry
 
 pub spec fn Dictionary.holds(self, entry: Entry) -> Bool { @tree().holds(@root, 0, entry) }
 
-// Whether `step` passes by no branch on the way to this reading, from a node at `depth`.
-pub spec fn is_followed<State: Copy + Owned>(
+// Whether a search that has `state` at `depth` passes by no branch on the way to this reading.
+pub spec fn is_followed<G: Guide>(
   reading: [Syllable],
   depth: Int,
-  state: State,
-  step: fn(State, Syllable) -> State?,
+  state: G.State,
+  guide: G,
 ) -> Bool {
   decreases reading.size - depth
 
   syllable = reading.get(depth) else return true
-  if step(state, syllable) returns answer {
-    answer is some(next) and is_followed(reading, depth + 1, next, step)
+  if guide.step(state, syllable) returns answer {
+    answer is some(next) and is_followed(reading, depth + 1, next, guide)
   }
 }
 
@@ -242,16 +251,16 @@ spec fn Dictionary.is_along(self, branch: Branch, path: [Syllable], entry: Entry
   @is_below(branch.subtree, path + [branch.syllable], entry)
 }
 
-spec fn Dictionary.will_reach<State: Copy + Owned>(
+spec fn Dictionary.will_reach<G: Guide>(
   self,
-  pending: Pending<State>,
+  pending: Pending<G.State>,
   path: [Syllable],
   entry: Entry,
-  step: fn(State, Syllable) -> State?,
+  guide: G,
 ) -> Bool {
   pending.depth <= path.size
     and @is_along(pending.branch, path[..pending.depth], entry)
-    and is_followed(entry.reading, pending.depth + 1, pending.state, step)
+    and is_followed(entry.reading, pending.depth + 1, pending.state, guide)
 }
 
 // Whether all that's left to read is this stretch of the file.

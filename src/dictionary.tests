@@ -23,12 +23,18 @@ test "a dictionary gives back just the entries that it was built from" (generate
   expect read_all(file).sorted_by(entry => entry.position) == entries
 }
 
+// Goes no further than the root's branches that have the third tone.
+type OneDipping {}
+
+OneDipping is Guide {
+  fn step(self, depth: Int, syllable: Syllable) -> Int? {
+    if depth == 0 and syllable.tone == :dipping { 1 } else { none }
+  }
+}
+
 test "a search passes by the branches that it's told to" {
   file = sample()
-  found = open(file).search(0, (depth, syllable) => {
-    if depth == 0 and syllable.tone == :dipping { 1 } else { none }
-  })
-
+  found = open(file).search(0, OneDipping {})
   expect found.map(entry => row_of(entry)) == ["好,hǎo,1"]
 }
 

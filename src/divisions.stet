@@ -234,6 +234,25 @@ pub proof fn complete_means_every_letter(
   )
 }
 
+// If the letters can be divided for a reading, some first letters can be for its first syllables.
+pub proof fn start_divides(
+  typed: [Letter],
+  end: Int,
+  reading: [Syllable],
+  initials: Int,
+  depth: Int,
+) {
+  require divides(typed, end, reading, initials), 0 <= depth <= reading.size, end <= typed.size
+  claim any used in 0..=end {
+    any fewer in 0..=used { divides(typed, used, reading[..depth], fewer) }
+  }
+
+  if depth == reading.size { return }
+  last = reading[reading.size - 1]
+  cut = last_cut(typed, end, reading, initials)
+  start_divides(typed, cut, reading[..reading.size - 1], initials - cost(end - cut, last), depth)
+}
+
 // Whether a division of `used` letters is kept, with no more than this many initials.
 spec fn has_as_good(divisions: Divisions, used: Int, initials: Int) -> Bool {
   Size.of(used) is some(key) and divisions.get(key) is some(fewest) and fewest <= initials
@@ -256,7 +275,7 @@ spec fn extends_all(
 }
 
 // No way to divide some first letters among the syllables is missing, or better than what's kept.
-spec fn has_best(divisions: Divisions, typed: [Letter], reading: [Syllable]) -> Bool {
+pub spec fn has_best(divisions: Divisions, typed: [Letter], reading: [Syllable]) -> Bool {
   every used: Int, initials: Int {
     if divides(typed, used, reading, initials) { has_as_good(divisions, used, initials) }
   }

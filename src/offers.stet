@@ -1,7 +1,8 @@
 // Decides which words to offer for some typed letters, and in what order.
-import ./dictionary { Dictionary }
-import ./divisions { Divisions, divides }
+import ./dictionary { Dictionary, Guide, is_followed }
+import ./divisions { Divisions, divides, has_best }
 import ./letters { Letter, Tone }
+import ./syllables { Syllable }
 import ./words { Entry, Lesson }
 
 pub data Offer {
@@ -12,9 +13,21 @@ pub data Offer {
 // How the letters can be divided among the syllables down to a node, and the last one's tone.
 type Progress { divisions: Divisions, tone: Tone? = none }
 
+// The search only saves work, by leaving out the branches that the letters can't begin with.
+type ByLetters { typed: [Letter] }
+
+ByLetters is Guide {
+  fn step(self, so_far: Progress, syllable: Syllable) -> Progress? {
+    next = divisions.advance(@typed, so_far.divisions, so_far.tone, syllable)
+    if next.is_empty() { none } else { Progress { divisions: next, tone: syllable.tone } }
+  }
+}
+
 pub fn look_up(dictionary: Dictionary, typed: [Letter], lesson: Lesson) -> List<Offer> {
   claim if succeeds {
-    every offer in result { offer.entry.lesson <= lesson }
+    every offer in result {
+      offer.entry.lesson <= lesson and dictionary.holds(offer.entry)
+    }
   }
 
   claim if succeeds {
@@ -25,13 +38,28 @@ pub fn look_up(dictionary: Dictionary, typed: [Letter], lesson: Lesson) -> List<
 
   claim if succeeds { is_ranked(result) }
 
-  // The search only saves work, by leaving out the branches that the letters can't begin with.
-  candidates = dictionary.search(Progress { divisions: divisions.start() }, (so_far, syllable) => {
-    next = divisions.advance(typed, so_far.divisions, so_far.tone, syllable)
-    if next.is_empty() { none } else { Progress { divisions: next, tone: syllable.tone } }
-  })
+  // Every word in the dictionary that's learned and fits is offered, by its best division.
+  claim if succeeds {
+    every entry: Entry, initials: Int {
+      if dictionary.holds(entry)
+          and entry.lesson <= lesson
+          and divides(typed, typed.size, entry.reading, initials) {
+        any offer in result { offer.entry == entry and offer.initials <= initials }
+      }
+    }
+  }
 
-  choose(candidates, typed, lesson)
+  start = Progress { divisions: divisions.start() }
+  guide = ByLetters { typed }
+  prove every entry: Entry, initials: Int {
+    if divides(typed, typed.size, entry.reading, initials) {
+      is_followed(entry.reading, 0, start, guide)
+    }
+  } by {
+    fit_is_followed(entry.reading, initials, 0, start, guide)
+  }
+
+  choose(dictionary.search(start, guide), typed, lesson)
 }
 
 fn choose(candidates: [Entry], typed: [Letter], lesson: Lesson) -> List<Offer> {
@@ -67,5 +95,28 @@ fn choose(candidates: [Entry], typed: [Letter], lesson: Lesson) -> List<Offer> {
 spec fn is_ranked(offers: [Offer]) -> Bool {
   every later in 0..offers.size {
     every earlier in 0..later { offers[earlier].initials <= offers[later].initials }
+  }
+}
+
+// The search never passes by a branch that leads to a reading which fits.
+proof fn fit_is_followed(
+  reading: [Syllable],
+  initials: Int,
+  depth: Int,
+  so_far: Progress,
+  guide: ByLetters,
+) {
+  require divides(guide.typed, guide.typed.size, reading, initials), 0 <= depth <= reading.size
+  require has_best(so_far.divisions, guide.typed, reading[..depth])
+  require so_far.tone == reading[..depth].last()?.tone
+  decreases reading.size - depth
+  claim is_followed(reading, depth, so_far, guide)
+
+  typed = guide.typed
+  syllable = reading.get(depth) else return
+  if guide.step(so_far, syllable) returns answer {
+    divisions.start_divides(typed, typed.size, reading, initials, depth + 1)
+    prove answer is some(next) and has_best(next.divisions, typed, reading[..depth + 1])
+    if answer is some(next) { fit_is_followed(reading, initials, depth + 1, next, guide) }
   }
 }
