@@ -38,6 +38,19 @@ pub fn look_up(dictionary: Dictionary, typed: [Letter], lesson: Lesson) -> List<
 
   claim if succeeds { is_ranked(result) }
 
+  // A word whose letters were all typed never comes after one that had some left out.
+  claim if succeeds {
+    every later in 0..result.size {
+      every earlier in 0..later {
+        if is_in_full(typed, result[later]) { is_in_full(typed, result[earlier]) }
+      }
+    }
+  }
+
+  claim if succeeds {
+    every offer in result { (offer.initials == 0) == is_in_full(typed, offer) }
+  }
+
   // Every word in the dictionary that's learned and fits is offered, by its best division.
   claim if succeeds {
     every entry: Entry, initials: Int {
@@ -59,7 +72,14 @@ pub fn look_up(dictionary: Dictionary, typed: [Letter], lesson: Lesson) -> List<
     fit_is_followed(entry.reading, initials, 0, start, guide)
   }
 
-  choose(dictionary.search(start, guide), typed, lesson)
+  ranked = choose(dictionary.search(start, guide), typed, lesson)
+  prove every offer in ranked {
+    offer.initials >= 0 and (offer.initials == 0) == is_in_full(typed, offer)
+  } by {
+    divisions.complete_means_every_letter(typed, typed.size, offer.entry.reading, offer.initials)
+  }
+
+  ranked
 }
 
 fn choose(candidates: [Entry], typed: [Letter], lesson: Lesson) -> List<Offer> {
@@ -91,11 +111,22 @@ fn choose(candidates: [Entry], typed: [Letter], lesson: Lesson) -> List<Offer> {
   offers
 }
 
-// No offer comes before one with fewer initials, so the complete spellings are first.
+spec fn is_in_full(typed: [Letter], offer: Offer) -> Bool {
+  typed.size == offer.entry.reading.sum(syllable => syllable.spelling.size)
+}
+
+// No offer comes before one with fewer initials, so the complete spellings are first. Ties go to
+// the earlier lesson, and then to the order of the lists.
 spec fn is_ranked(offers: [Offer]) -> Bool {
   every later in 0..offers.size {
-    every earlier in 0..later { offers[earlier].initials <= offers[later].initials }
+    every earlier in 0..later { can_precede(offers[earlier], offers[later]) }
   }
+}
+
+spec fn can_precede(first: Offer, second: Offer) -> Bool {
+  if first.initials != second.initials { return first.initials < second.initials }
+  if first.entry.lesson != second.entry.lesson { return first.entry.lesson < second.entry.lesson }
+  first.entry.position <= second.entry.position
 }
 
 // The search never passes by a branch that leads to a reading which fits.
