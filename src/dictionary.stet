@@ -44,11 +44,23 @@ EveryBranch is Guide {
 type Pending<State> { branch: Branch, depth: Size, state: State }
 
 pub fn open(file: [u8]) -> Dictionary {
+  claim if succeeds { layout.is_sealed(file) }
+  claim every table: List<Syllable>, pool: List<Char> {
+    tree = Tree { file, table, pool }
+    if layout.is_sealed(file) and tree.has_table_and_pool() { succeeds and result.is_view_of(tree) }
+  }
+
   if not file.starts_with(layout.magic) { fail Unreadable.not_dictionary }
   read_header(file) catch cursor.Error(_) { fail Unreadable.damaged }
 }
 
 fn read_header(file: [u8]) -> Dictionary {
+  claim if succeeds and file.starts_with(layout.magic) { layout.is_sealed(file) }
+  claim every table: List<Syllable>, pool: List<Char> {
+    tree = Tree { file, table, pool }
+    if layout.is_sealed(file) and tree.has_table_and_pool() { succeeds and result.is_view_of(tree) }
+  }
+
   var input = cursor.new(file)
   _ = input.bytes(layout.magic.size)
   if input.u8() != layout.version { fail Unreadable.other_version }
@@ -56,8 +68,26 @@ fn read_header(file: [u8]) -> Dictionary {
   if checksum != crc.crc32(0, input.rest) { fail Unreadable.damaged }
 
   var table = List<Syllable>(), pool = List<Char>()
-  for _ in 0..Int(input.le32()) { table.push(read_syllable(edit input)) }
-  for _ in 0..Int(input.le32()) {
+  for index in 0..Int(input.le32()) {
+    invariant is_at(file, input, 16 + 7 * index, file.size) and input.position() == 16 + 7 * index
+    invariant table.size == index
+    invariant every listed: List<Syllable>, pooled: List<Char> {
+      if (Tree { file, table: listed, pool: pooled }).has_table_and_pool() {
+        table == listed[..index]
+      }
+    }
+
+    table.push(read_syllable(edit input))
+  }
+
+  for index in 0..Int(input.le32()) {
+    invariant is_at(file, input, 20 + 7 * table.size + 4 * index, file.size)
+      and input.position() == 20 + 7 * table.size + 4 * index
+    invariant pool.size == index
+    invariant every at, character in pool {
+      Int(character) == layout.u32_at(file, 20 + 7 * table.size + 4 * at)
+    }
+
     pool.push(Char.of(input.le32()) else fail Unreadable.damaged)
   }
 
@@ -65,12 +95,25 @@ fn read_header(file: [u8]) -> Dictionary {
 }
 
 fn read_syllable(edit input: Cursor) -> Syllable {
+  claim if succeeds {
+    old input.rest.size >= 7
+      and input.rest == (old input.rest)[7..]
+      and input.position() == old input.position() + 7
+  }
+
+  claim every syllable: Syllable {
+    if old input.rest.size >= 7 and layout.has_syllable(old input.rest, 0, syllable) {
+      succeeds and result == syllable
+    }
+  }
+
   (spelling, _) = input.bytes(max_spelling_size).cut(0)
   tone = Tone.of_number(input.u8()) else fail Unreadable.damaged
   Syllable.of(spelling, tone) else fail Unreadable.damaged
 }
 
 pub fn Dictionary.entries(self) -> List<Entry> {
+  claim if @is_sound() { succeeds }
   claim if succeeds {
     every entry: Entry { result.has(entry) == @holds(entry) }
   }
@@ -80,6 +123,7 @@ pub fn Dictionary.entries(self) -> List<Entry> {
 
 // Walks down the tree, and returns the entries of each node that it reaches.
 pub fn Dictionary.search<G: Guide>(self, start: G.State, guide: G) -> List<Entry> {
+  claim if @is_sound() { succeeds }
   claim if succeeds {
     every entry in result { @holds(entry) }
   }
@@ -96,6 +140,11 @@ pub fn Dictionary.search<G: Guide>(self, start: G.State, guide: G) -> List<Entry
     invariant every pending in stack { pending.depth <= path.size }
     invariant every j in 0..stack.size {
       every i in 0..j { stack[i].depth <= stack[j].depth }
+    }
+
+    invariant if @is_sound() {
+      @tree().is_sound(subtree.start, subtree.end, path.size)
+        and every pending in stack { @is_sound_branch(pending.branch, pending.depth) }
     }
 
     invariant every entry in found { @holds(entry) }
@@ -155,6 +204,10 @@ pub fn Dictionary.search<G: Guide>(self, start: G.State, guide: G) -> List<Entry
 
 // `path` is the syllables on the way to the node, which are the reading of all its words.
 fn Dictionary.read_node(self, subtree: Subtree, path: [Syllable]) -> Node {
+  claim if @tree().is_sound(subtree.start, subtree.end, path.size) {
+    succeeds and every branch in result.branches { @is_sound_branch(branch, path.size) }
+  }
+
   claim if succeeds {
     every entry: Entry {
       @is_below(subtree, path, entry)
@@ -172,11 +225,13 @@ fn Dictionary.read_node(self, subtree: Subtree, path: [Syllable]) -> Node {
 
   var branches = List<Branch>()
   for index in 0..Int(branch_total) {
-    invariant @is_at(input, subtree.start + 6 + 6 * index, subtree.end)
+    invariant is_at(@file, input, subtree.start + 6 + 6 * index, subtree.end)
     invariant branches.size == index
     invariant every at, branch in branches {
       @table.get(syllable_index(@file, subtree.start, at)) == branch.syllable
         and branch.subtree.start == child(@file, subtree.start, at)
+        and branch.subtree.end
+          == if at + 1 < index { child(@file, subtree.start, at + 1) } else { subtree.end }
     }
 
     syllable = @table.get(input.le16()) else fail Unreadable.damaged
@@ -192,7 +247,7 @@ fn Dictionary.read_node(self, subtree: Subtree, path: [Syllable]) -> Node {
 
   var entries = List<Entry>()
   for index in 0..Int(word_total) {
-    invariant @is_at(input, word_start(@file, subtree.start, path.size, index), subtree.end)
+    invariant is_at(@file, input, word_start(@file, subtree.start, path.size, index), subtree.end)
     invariant entries.size == index
     invariant every at, entry in entries {
       entry.reading == path
@@ -208,9 +263,18 @@ fn Dictionary.read_node(self, subtree: Subtree, path: [Syllable]) -> Node {
 }
 
 fn Dictionary.read_entry(self, edit input: Cursor, reading: [Syllable]) -> Entry {
+  require not reading.is_empty()
   claim every start: Int, end: Int {
-    if succeeds and @is_at(old input, start, end) {
-      @is_at(input, start + 8 + 4 * reading.size, end)
+    if is_at(@file, old input, start, end)
+        and start + 8 + 4 * reading.size <= end
+        and @tree().is_sound_word(start, reading.size) {
+      succeeds
+    }
+  }
+
+  claim every start: Int, end: Int {
+    if succeeds and is_at(@file, old input, start, end) {
+      is_at(@file, input, start + 8 + 4 * reading.size, end)
         and result.reading == reading
         and @tree().has_word(start, result)
     }
@@ -225,6 +289,13 @@ fn Dictionary.read_entry(self, edit input: Cursor, reading: [Syllable]) -> Entry
 // What a dictionary holds, for the claims.
 
 pub spec fn Dictionary.holds(self, entry: Entry) -> Bool { @tree().holds(@root, 0, entry) }
+
+// Whether its tree keeps to the format, so that no search of it fails.
+pub spec fn Dictionary.is_sound(self) -> Bool { @tree().is_sound(@root, @file.size, 0) }
+
+pub spec fn Dictionary.is_view_of(self, tree: Tree) -> Bool {
+  @tree() == tree and @root == tree.root()
+}
 
 // Whether a search that has `state` at `depth` passes by no branch on the way to this reading.
 pub spec fn is_followed<G: Guide>(
@@ -251,6 +322,10 @@ spec fn Dictionary.is_along(self, branch: Branch, path: [Syllable], entry: Entry
   @is_below(branch.subtree, path + [branch.syllable], entry)
 }
 
+spec fn Dictionary.is_sound_branch(self, branch: Branch, depth: Int) -> Bool {
+  @tree().is_sound(branch.subtree.start, branch.subtree.end, depth + 1)
+}
+
 spec fn Dictionary.will_reach<G: Guide>(
   self,
   pending: Pending<G.State>,
@@ -264,6 +339,6 @@ spec fn Dictionary.will_reach<G: Guide>(
 }
 
 // Whether all that's left to read is this stretch of the file.
-spec fn Dictionary.is_at(self, input: Cursor, start: Int, end: Int) -> Bool {
-  0 <= start <= end <= @file.size and input.rest == @file[start..end]
+spec fn is_at(file: [u8], input: Cursor, start: Int, end: Int) -> Bool {
+  0 <= start <= end <= file.size and input.rest == file[start..end]
 }

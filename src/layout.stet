@@ -1,4 +1,5 @@
 // What the writer and the reader of a dictionary file agree on. FORMAT.md describes the file.
+import crc
 import ./syllables { Syllable }
 import ./words { Entry }
 
@@ -16,6 +17,31 @@ pub spec fn u32_at(file: [u8], at: Int) -> Int { u16_at(file, at) + 0x10000 * u1
 
 // A file, with the table and the pool that its nodes refer to. A node is named by its offset.
 pub spec data Tree { file: List<u8>, table: List<Syllable>, pool: List<Char> }
+
+pub spec fn Tree.pool_start(self) -> Int { 16 + 7 * @table.size }
+pub spec fn Tree.root(self) -> Int { @pool_start() + 4 + 4 * @pool.size }
+
+// Whether the file begins as a dictionary of this version does, and has the right checksum.
+pub spec fn is_sealed(file: [u8]) -> Bool {
+  file.size >= 12
+    and file[..8] == magic + [version]
+    and u32_at(file, 8) == crc.crc32_of(0, file[12..])
+}
+
+pub spec fn Tree.has_table_and_pool(self) -> Bool {
+  @root() <= @file.size
+    and u32_at(@file, 12) == @table.size
+    and (every index, syllable in @table { has_syllable(@file, 16 + 7 * index, syllable) })
+    and u32_at(@file, @pool_start()) == @pool.size
+    and every index, character in @pool {
+      u32_at(@file, @pool_start() + 4 + 4 * index) == Int(character)
+    }
+}
+
+pub spec fn has_syllable(file: [u8], start: Int, syllable: Syllable) -> Bool {
+  byte_at(file, start + 6) == syllable.tone.number
+    and every at in 0..6 { byte_at(file, start + at) == byte_at(syllable.spelling, at) }
+}
 
 pub spec fn branch_count(file: [u8], node: Int) -> Int { u16_at(file, node) }
 pub spec fn word_count(file: [u8], node: Int) -> Int { u32_at(file, node + 2) }
@@ -63,4 +89,31 @@ pub spec fn Tree.holds(self, node: Int, depth: Int, entry: Entry) -> Bool {
     @table.get(syllable_index(@file, node, branch)) == entry.reading[depth]
       and @holds(child(@file, node, branch), depth + 1, entry)
   }
+}
+
+// Whether a node and its descendants fill just this stretch of the file, and keep to the format.
+pub spec fn Tree.is_sound(self, node: Int, end: Int, depth: Int) -> Bool {
+  decreases end - node
+
+  @is_sound_node(node, end, depth) and every branch in 0..branch_count(@file, node) {
+    @is_sound(child(@file, node, branch), child_end(@file, node, end, branch), depth + 1)
+  }
+}
+
+pub spec fn Tree.is_sound_node(self, node: Int, end: Int, depth: Int) -> Bool {
+  words_end = word_start(@file, node, depth, word_count(@file, node))
+  0 <= node < words_end <= end <= @file.size
+    and words_end == child_end(@file, node, end, -1)
+    and (depth > 0 or word_count(@file, node) == 0)
+    and (every word in 0..word_count(@file, node) {
+      @is_sound_word(word_start(@file, node, depth, word), depth)
+    })
+    and every branch in 0..branch_count(@file, node) {
+      syllable_index(@file, node, branch) < @table.size
+        and node < child(@file, node, branch) < child_end(@file, node, end, branch) <= end
+    }
+}
+
+pub spec fn Tree.is_sound_word(self, start: Int, depth: Int) -> Bool {
+  every at in 0..depth { pool_index(@file, start, at) < @pool.size }
 }

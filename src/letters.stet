@@ -50,6 +50,10 @@ pub fn parse(text: Str) -> List<Letter> {
     }
   }
 
+  claim if succeeds {
+    every letter in result { letter.ascii is 'a'..='z' }
+  }
+
   // The neutral tone has no mark, so it can only be written as a digit.
   claim if succeeds {
     every letter in result {

@@ -24,6 +24,7 @@ ByLetters is Guide {
 }
 
 pub fn look_up(dictionary: Dictionary, typed: [Letter], lesson: Lesson) -> List<Offer> {
+  claim if dictionary.is_sound() { succeeds }
   claim if succeeds {
     every offer in result {
       offer.entry.lesson <= lesson and dictionary.holds(offer.entry)

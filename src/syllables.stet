@@ -13,11 +13,18 @@ const spellings: Set<List<u8>> = Set.of(spellings_text.words().map(word => copy 
 const vowels = ascii_set("aeiouv")
 
 pub type Spelling = List<u8> where 1 <= it.size <= max_spelling_size
-pub data Syllable { spelling: Spelling, tone: Tone }
+
+pub type Syllable { pub readonly spelling: Spelling, pub readonly tone: Tone }
+  // A dictionary's reader refuses any other spelling, and takes a zero as the end of one.
+  claim is_mandarin(@spelling)
 
 // Returns none unless Mandarin has this spelling.
 pub fn Syllable.of(spelling: [u8], tone: Tone) -> Syllable? {
-  if not spellings.has(spelling) { return none }
+  claim every syllable: Syllable {
+    if syllable.spelling == spelling and syllable.tone == tone { result == syllable }
+  }
+
+  if spelling.has(0) or not spellings.has(spelling) { return none }
   Syllable { spelling: try Spelling.of(copy spelling), tone }
 }
 
@@ -89,6 +96,9 @@ fn pass_tone_back(edit reading: List<Syllable>, before: [Letter], tone: Tone) {
 // resort.
 fn first_spelling(written: [Letter]) -> Spelling? {
   claim if result is some(spelling) { begins_with(written, spelling) }
+  claim if result is some(spelling) and every letter in written { letter.ascii != 0 } {
+    is_mandarin(spelling)
+  }
 
   var last_resort: Spelling? = none
   for size in reverse 1..min(written.size, max_spelling_size) + 1 {
@@ -149,6 +159,8 @@ fn marked_position(spelling: [u8]) -> Int {
 }
 
 // How a reading is written, for the claims.
+
+spec fn is_mandarin(spelling: Spelling) -> Bool { spellings.has(spelling) and not spelling.has(0) }
 
 // Whether the first `end` letters are the reading's spellings, one after another. Every break is at
 // the end of a syllable, and every tone is that of the syllable that it's written in, or on the r

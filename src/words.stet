@@ -10,7 +10,7 @@ pub data Entry {
   reading: List<Syllable>,
   lesson: Lesson,
   position: u32,  // Where it came in the teacher's lists, counting from 0.
-} where characters.size == reading.size
+} where characters.size == reading.size and reading.size > 0
 
 // Text that's copied from a PDF often has a radical, such as ⼈, where 人 was meant. They look the
 // same, so without NFKC a character's readings would be split between the two.
