@@ -117,3 +117,15 @@ pub spec fn Tree.is_sound_node(self, node: Int, end: Int, depth: Int) -> Bool {
 pub spec fn Tree.is_sound_word(self, start: Int, depth: Int) -> Bool {
   every at in 0..depth { pool_index(@file, start, at) < @pool.size }
 }
+
+// Whether the file keeps to the format, and holds these entries and no others.
+pub spec fn is_file_of(file: [u8], entries: [Entry]) -> Bool {
+  any tree: Tree { tree.file == file and tree.is_dictionary_of(entries) }
+}
+
+pub spec fn Tree.is_dictionary_of(self, entries: [Entry]) -> Bool {
+  is_sealed(@file)
+    and @has_table_and_pool()
+    and @is_sound(@root(), @file.size, 0)
+    and every entry: Entry { @holds(@root(), 0, entry) == entries.has(entry) }
+}
