@@ -37,6 +37,14 @@ pub fn without_repeats(entries: [Entry]) -> List<Entry> {
 
   claim every kept in result { entries.has(kept) }
 
+  // No two of those that are kept are repeats.
+  claim every later in 0..result.size {
+    every earlier in 0..later {
+      result[earlier].characters != result[later].characters
+        or result[earlier].reading != result[later].reading
+    }
+  }
+
   var earliest = Map<(List<Char>, List<Syllable>), Entry>()
   for entry in entries {
     invariant every key, kept in earliest { key == (kept.characters, kept.reading) }
