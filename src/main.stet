@@ -37,9 +37,26 @@ type Failure { message: Text }
 const exit_not_found: u8 = 1
 const exit_failed: u8 = 2
 
+// Nothing but `build` changes a file, and its claims say how it may.
+claim never uses files except [files.read, build]
+
 fn build(lists: [cli.File], out: cli.File) -> u8 {
   // Nothing but a dictionary is replaced, and only when every list is right.
-  claim before io.save(_, _) { may_replace returned true and read_lists returned _ }
+  claim before io.save(path, _) {
+    path == out.path() and may_replace(path) returned true and read_lists returned _
+  }
+
+  claim never uses files except [files.read, io.save]
+  claim io.save.calls.size <= 1
+
+  // What's saved holds the words of the lists, and a build that succeeds has saved it.
+  claim before io.save(_, file) {
+    any read_lists(read) returned listed {
+      read == lists and layout.is_file_of(file, words.without_repeats(listed))
+    }
+  }
+
+  claim if succeeds { io.save returned _ }
 
   // A slip such as `-o *.csv` would otherwise cost the teacher a word list.
   if not may_replace(out.path()) {
@@ -64,15 +81,26 @@ fn may_replace(path: Path) -> Bool {
 
 // Prints every mistake in every list before it fails.
 fn read_lists(lists: [cli.File]) -> List<Entry> {
+  claim if succeeds {
+    word_list.read_into.calls.size == lists.size
+      and every word_list.read_into returned found { found.is_empty() }
+  }
+
   var entries = List<Entry>(), mistake_count = 0
   for list in lists {
+    invariant mistake_count >= 0
+    invariant if mistake_count == 0 {
+      every word_list.read_into returned found { found.is_empty() }
+    }
+
     text = io.read_text(list.path()) catch io.Error { reason: :not_utf8, .. } {
       fail Failure { message: "{list.text()} isn't UTF-8 text: save it as \"CSV UTF-8\"" }
     }
 
-    for mistake in word_list.read_into(edit entries, text) {
+    mistakes = word_list.read_into(edit entries, text)
+    mistake_count += mistakes.size
+    for mistake in mistakes {
       Log.line(system.unquoted_line("{list.text()}:{mistake.line}: {mistake.message}"))
-      mistake_count += 1
     }
   }
 
@@ -85,6 +113,22 @@ fn read_lists(lists: [cli.File]) -> List<Entry> {
 }
 
 fn lookup(source: cli.File, pinyin: Str, lesson: Lesson) -> u8 {
+  // What's printed is the whole answer, for this pinyin and this lesson.
+  claim before print(text) {
+    any io.read(path, _) returned file {
+      path == source.path() and any report.of_offers(ranked) returned table {
+        text == table
+          and ranked == offers.look_up(dictionary.open(file), letters.parse(pinyin), lesson)
+      }
+    }
+  }
+
+  claim if succeeds {
+    any offers.look_up(_, typed, asked) returned ranked {
+      typed == letters.parse(pinyin) and asked == lesson and (ranked.is_empty() or print returned _)
+    }
+  }
+
   typed = letters.parse(pinyin) catch e { fail Failure { message: "\"{pinyin}\" {e.message}" } }
 
   file = io.read(source.path())
@@ -102,6 +146,25 @@ fn lookup(source: cli.File, pinyin: Str, lesson: Lesson) -> u8 {
 }
 
 fn list_readings(source: cli.File, text: Str, lesson: Lesson) -> u8 {
+  claim before print(printed) {
+    any io.read(path, _) returned file {
+      path == source.path() and any report.of_readings(uses) returned table {
+        printed == table
+          and uses == readings.uses_of(
+            words.characters_of(text)[0],
+            dictionary.open(file).entries(),
+            lesson,
+          )
+      }
+    }
+  }
+
+  claim if succeeds {
+    any readings.uses_of(_, _, asked) returned uses {
+      asked == lesson and (uses.is_empty() or print returned _)
+    }
+  }
+
   [character] = words.characters_of(text)
     else fail Failure { message: "\"{text}\" isn't one character" }
   file = io.read(source.path())

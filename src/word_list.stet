@@ -16,6 +16,15 @@ type Columns { word: Int, pinyin: Int, lesson: Int }
 // Adds the list's good rows to `entries`. Returns a mistake for each of the others, so that the
 // teacher can mend them all at once.
 pub fn read_into(edit entries: List<Entry>, text: Str) -> List<Mistake> {
+  claim (old entries).is_prefix_of(entries)
+
+  // Every row that's tried is either added or reported.
+  claim if result.is_empty() {
+    parse_row never failed and entries.size == old entries.size + parse_row.calls.size
+  }
+
+  claim every parse_row returned entry { entries.has(entry) }
+
   var mistakes = List<Mistake>(), reader = csv.reader(text, csv.guess_separator(text))
   var columns: Columns? = none
   loop {
@@ -61,6 +70,14 @@ fn find_column(cells: [Text], name: Str) -> Int {
 }
 
 fn parse_row(cells: [Text], columns: Columns, position: u32) -> Entry {
+  claim if succeeds {
+    result.characters == words.characters_of(cells[columns.word])
+      and result.reading == syllables.parse_reading(cells[columns.pinyin])
+      and cells[columns.lesson].parse_digits(10) is some(lesson)
+      and lesson == result.lesson
+      and result.position == position
+  }
+
   word = required_cell(cells, columns.word, "word")
   characters = parse_word(word)
   reading = parse_pinyin(required_cell(cells, columns.pinyin, "pinyin"))
