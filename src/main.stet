@@ -1,13 +1,16 @@
 // The pinyin command. Only this module touches files or prints.
+part rules
+
 import cli
 import io
 import system
 import ./dictionary
+import ./divisions { divides }
 import ./encoder
 import ./layout
-import ./letters
+import ./letters { Letter }
 import ./offers
-import ./readings
+import ./readings { is_read_as }
 import ./report
 import ./word_list
 import ./words { Entry, Lesson }

@@ -1,12 +1,6 @@
 // The rules of NOTES.md from end to end: from the rows of the teacher's lists, through the bytes of
 // the dictionary, to the answer. Each module proves its own part, and this joins them.
-import ./dictionary
-import ./divisions { divides }
-import ./encoder
-import ./letters { Letter }
-import ./offers
-import ./readings { is_read_as }
-import ./words { Entry, Lesson }
+part of main
 
 // A dictionary that was built opens, and holds just the entries that were put in it. It's sound, so
 // no lookup or search of it fails.
