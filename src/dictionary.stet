@@ -123,6 +123,7 @@ pub fn Dictionary.entries(self) -> List<Entry> {
 
 // Walks down the tree, and returns the entries of each node that it reaches.
 pub fn Dictionary.search<G: Guide>(self, start: G.State, guide: G) -> List<Entry> {
+  claim terminates
   claim if @is_sound() { succeeds }
   claim if succeeds {
     every entry in result { @holds(entry) }
@@ -137,6 +138,7 @@ pub fn Dictionary.search<G: Guide>(self, start: G.State, guide: G) -> List<Entry
   var found = List<Entry>(), stack = List<Pending<G.State>>(), path = List<Syllable>()
   var subtree = Subtree { start: @root, end: @file.size }, state = start
   loop {
+    decreases subtree.size() + stack.sum(pending => pending.branch.subtree.size())
     invariant every pending in stack { pending.depth <= path.size }
     invariant every j in 0..stack.size {
       every i in 0..j { stack[i].depth <= stack[j].depth }
@@ -172,6 +174,9 @@ pub fn Dictionary.search<G: Guide>(self, start: G.State, guide: G) -> List<Entry
     spec waiting = stack
     for at, branch in reverse node.branches {
       invariant waiting.is_prefix_of(stack)
+      invariant stack.sum(pending => pending.branch.subtree.size())
+        <= waiting.sum(pending => pending.branch.subtree.size())
+          + node.branches[at..].sum(each => each.subtree.size())
       invariant every entry: Entry {
         every index in at..node.branches.size {
           if @is_along(node.branches[index], path, entry)
@@ -204,6 +209,11 @@ pub fn Dictionary.search<G: Guide>(self, start: G.State, guide: G) -> List<Entry
 
 // `path` is the syllables on the way to the node, which are the reading of all its words.
 fn Dictionary.read_node(self, subtree: Subtree, path: [Syllable]) -> Node {
+  // Its children share less of the file than it has, so no offset leads round in a circle.
+  claim if succeeds {
+    result.branches.sum(branch => branch.subtree.size()) < subtree.size()
+  }
+
   claim if @tree().is_sound(subtree.start, subtree.end, path.size) {
     succeeds and every branch in result.branches { @is_sound_branch(branch, path.size) }
   }
@@ -227,6 +237,11 @@ fn Dictionary.read_node(self, subtree: Subtree, path: [Syllable]) -> Node {
   for index in 0..Int(branch_total) {
     invariant is_at(@file, input, subtree.start + 6 + 6 * index, subtree.end)
     invariant branches.size == index
+    invariant every branch in branches { branch.subtree.start < branch.subtree.end }
+    invariant if branches.first() is some(first) {
+      branches.sum(branch => branch.subtree.size()) == subtree.end - first.subtree.start
+    }
+
     invariant every at, branch in branches {
       @table.get(syllable_index(@file, subtree.start, at)) == branch.syllable
         and branch.subtree.start == child(@file, subtree.start, at)
@@ -311,6 +326,8 @@ pub spec fn is_followed<G: Guide>(
     answer is some(next) and is_followed(reading, depth + 1, next, guide)
   }
 }
+
+spec fn Subtree.size(self) -> Int { max(@end - @start, 0) }
 
 spec fn Dictionary.tree(self) -> Tree { Tree { file: @file, table: @table, pool: @pool } }
 
