@@ -1,4 +1,4 @@
-import ./samples { row_of }
+import ./samples { Word, row_of }
 
 fn rows_in(text: Str) -> List<Text> {
   var entries = List<Entry>()
@@ -64,4 +64,61 @@ test "a list needs its header" {
     == ["1: the first row has to name the columns word, pinyin and lesson"]
   expect mistakes_in("word,pinyin,lesson,Lesson\n") == ["1: more than one column is named lesson"]
   expect rows_in("word,pinyin,lesson\n") == []
+}
+
+// A row of a generated list: a word, nothing, or a word with one thing wrong.
+type Fault = no_word | latin_word | extra_syllable | stray_tone | no_lesson | cut_short
+type Row = good(Word) | blank | bad(Word, Fault)
+type Sheet { rows: List<Row>, separator: Separator, first_column: u8, has_crlf: Bool }
+
+table Separator | text: Str {
+  comma         | ","
+  semicolon     | ";"
+  tab           | "\t"
+}
+
+// The cells are the word, its pinyin, a note that needs its quotes, and the lesson.
+fn Row.cells(self) -> List<Text> {
+  (:good(word) | :bad(word, _)) = self else return ["", "", "", " "]
+  var cells: List<Text> = [word.characters(), word.pinyin(), `"a, ""b""; c"`, "{word.lesson}"]
+  if self is :bad(_, fault) {
+    match fault {
+      :no_word => cells[0] = ""
+      :latin_word => cells[0].add("x")
+      :extra_syllable => cells[1].add(" ma1")
+      :stray_tone => cells[1].add("1")
+      :no_lesson => cells[3] = "soon"
+      :cut_short => {}
+    }
+  }
+
+  cells
+}
+
+fn Sheet.line(self, cells: [Text], is_cut: Bool) -> Text {
+  first = Int(@first_column) % 4
+  turned = cells[first..] + cells[..first]
+  turned[..if is_cut { 2 } else { 4 }].join(@separator.text) + if @has_crlf { "\r\n" } else { "\n" }
+}
+
+test "each row that isn't blank is added as it's written, or else reported" (sheet: Sheet) {
+  var text = sheet.line(["word", "pinyin", "note", "lesson"], false)
+  var good = List<(Text, Text, Int)>(), bad_lines = List<Int>()
+  for index, row in sheet.rows {
+    text.add(sheet.line(row.cells(), row is :bad(_, :cut_short)))
+    match row {
+      :good(word) => good.push((word.characters(), word.pinyin().replace(" ", ""), word.lesson))
+      :bad(_, _) => bad_lines.push(index + 2)
+      :blank => {}
+    }
+  }
+
+  var entries = List<Entry>()
+  expect read_into(edit entries, text).map(mistake => mistake.line) == bad_lines
+  expect entries.map(entry => (entry.word(), with_digits(entry.reading), Int(entry.lesson))) == good
+  expect entries.map(entry => Int(entry.position)) == List.filled_by(good.size, at => at)
+}
+
+fn with_digits(reading: [Syllable]) -> Text {
+  reading.map(each => "{each.spelling.utf8_lossy()}{each.tone.number}").join("")
 }
