@@ -181,6 +181,45 @@ test "a build replaces a dictionary or an empty file, and never a word list" wit
   })
 }
 
+test "a build doesn't replace a file that's only the start of a dictionary's magic" with scenarios {
+  with_class(() => {
+    contents = concat([layout.magic[..each(1, 6)], each("", "x, and more")])
+    write_file("notes", contents)
+    expect run_command("build one.csv -o notes")
+      == refused("notes isn't a pinyin dictionary, so it won't be replaced")
+    expect read_file_bytes("notes") == contents
+  })
+}
+
+test "a dictionary with a changed byte is refused by both commands, and can be built again"
+    with scenarios {
+  with_class(() => {
+    sound = read_file_bytes("class.dict") else panic("it was built")
+    var changed = copy sound
+    changed[changed.size - 12] ^= 1
+    write_file("class.dict", changed)
+    for command in ["lookup class.dict ma -l 9", "readings class.dict 好 -l 9"] {
+      expect run_command(command) == refused("class.dict is damaged: build it again")
+    }
+
+    expect run_command("build one.csv two.tsv -o class.dict").exit_code == 0
+    expect read_file_bytes("class.dict") == sound
+  })
+}
+
+test "the first and the last lesson that there can be are kept apart from the rest" with scenarios {
+  with_class(() => {
+    write_file("ends.csv", "word,pinyin,lesson\n马,mǎ,4294967295\n吗,ma,65536\n妈,mā,0\n")
+    expect run_command("build ends.csv -o ends.dict").exit_code == 0
+    expect run_command("lookup ends.dict ma -l 0") == printed("1  妈  mā  lesson 0  complete\n")
+    for (lesson, count) in [(65535, 1), (65536, 2), (4294967294, 2), (4294967295, 3)] {
+      expect run_command("lookup ends.dict ma -l {lesson}").stdout.lines().size == count
+    }
+
+    expect run_command("lookup ends.dict ma -l 4294967296").exit_code == 2
+  })
+}
+
 test "whatever fails, the dictionary is the old one or the new one" with scenarios {
   with_class(() => check_all_or_nothing("build one.csv -o class.dict"))
 }

@@ -148,3 +148,35 @@ test "every short query with an r agrees with the model, whichever r it is" {
 
   expect_short_queries_agree(parts, ["e", "e'", "e3", "r", "r3", "r4", "r5"])
 }
+
+// The claims take the list of spellings as it is, and the model has only a few of them. This also
+// fills the syllable table, so that its indexes need both of their bytes.
+const spellings_text: [u8] = embed "spellings.txt"
+
+test "every syllable is found in full and by its initial, and by no other start of it" {
+  spellings = spellings_text.words().map(word => Text(word.utf8_lossy()))
+  expect spellings.size == 421
+  rows = spellings.flat_map(
+    each => (if each == "r" { [5].list() } else { [1, 2, 3, 4, 5].list() }).map(
+      tone => "好,{each}{tone},1"
+    )
+  )
+  entries = entries_of(rows.map(row => row[..]))
+  file = encoder.encode(entries)
+  opened = dictionary.open(file)
+  for spelling in spellings {
+    for size in 1..=spelling.size {
+      typed = spelling[..size]
+      found = look_up(opened, letters.parse("{typed}5"), 1)
+        .filter(offer => offer.entry.reading[0].spelling == spelling.bytes)
+        .map(offer => (offer.entry.reading[0].tone, offer.initials))
+      if size == spelling.size {
+        expect found == [(:neutral, 0)]
+      } else if size == 1 or typed is "zh" | "ch" | "sh" {
+        expect found == [(:neutral, 1)]
+      } else {
+        expect found == []
+      }
+    }
+  }
+}
