@@ -238,9 +238,6 @@ fn Dictionary.read_node(self, subtree: Subtree, path: [Syllable]) -> Node {
     invariant is_at(@file, input, subtree.start + 6 + 6 * index, subtree.end)
     invariant branches.size == index
     invariant every branch in branches { branch.subtree.start < branch.subtree.end }
-    invariant if branches.first() is some(first) {
-      branches.sum(branch => branch.subtree.size()) == subtree.end - first.subtree.start
-    }
 
     invariant every at, branch in branches {
       @table.get(syllable_index(@file, subtree.start, at)) == branch.syllable

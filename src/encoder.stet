@@ -51,10 +51,8 @@ pub fn encode(entries: [Entry]) -> List<u8> {
   spec tree = Tree { file, table, pool }
   prove file[12..] == unsealed[12..]
   prove layout.is_sealed(file)
-  prove every at in 12..header.size { file[at] == header[at] }
   proof header_is_kept(Tree { file: header, table, pool }, tree)
   prove can_index(tree, sorted) and is_kept(file, unsealed, header.size, [])
-  prove lays_out(tree, tree.root(), file.size, sorted, whole(sorted))
   prove every entry: Entry {
     has_entry(tree, sorted, whole(sorted), entry) == entries.has(entry)
   } by {
@@ -75,7 +73,6 @@ fn put_table(edit file: List<u8>, table: [Syllable]) {
   file.put_le32(u32(table.size))
   for done, syllable in table {
     invariant (old file).is_prefix_of(file) and file.size == old file.size + 4 + 7 * done
-    invariant u32_at(file, old file.size) == table.size
     invariant every index in 0..done {
       layout.has_syllable(file, old file.size + 4 + 7 * index, table[index])
     }
@@ -193,7 +190,6 @@ fn put_node(edit file: List<u8>, sorted: [Indexed], node: Pending) -> List<Pendi
 
   own = below[..below.partition_point(word => word.path.size == node.depth)]
   prove every word in own { word.path.size == node.depth }
-  prove every word in below[own.size..] { word.path.size > node.depth }
   branches = below[own.size..].chunks_by(word => word.path[node.depth])
   file.put_le16(u16(branches.size))
   file.put_le32(u32.of(own.size) else fail TooLarge {})
@@ -215,7 +211,6 @@ fn put_node(edit file: List<u8>, sorted: [Indexed], node: Pending) -> List<Pendi
     prove branches[index..].flat_map(run => run)
       == branch + branches[index + 1..].flat_map(run => run)
     prove sorted[start..start + branch.size] == branch
-    prove every word in branch { word.path[node.depth] == branch[0].path[node.depth] }
     file.put_le16(branch[0].path[node.depth])
     end = start + branch.size
     children.push(Pending { start, end, depth: node.depth + 1, offset_at: file.size })

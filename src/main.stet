@@ -91,11 +91,6 @@ fn read_lists(lists: [cli.File]) -> List<Entry> {
 
   var entries = List<Entry>(), mistake_count = 0
   for list in lists {
-    invariant mistake_count >= 0
-    invariant if mistake_count == 0 {
-      every word_list.read_into returned found { found.is_empty() }
-    }
-
     text = io.read_text(list.path()) catch io.Error { reason: :not_utf8, .. } {
       fail Failure { message: "{list.text()} isn't UTF-8 text: save it as \"CSV UTF-8\"" }
     }

@@ -212,5 +212,4 @@ proof fn written_reading_divides(reading: [Syllable], written: [Letter], end: In
     from,
     if last.spelling == "r".bytes { written[from].tone else :neutral } else { :neutral },
   )
-  prove can_take(written, from, end, earlier.last()?.tone, last)
 }

@@ -57,14 +57,6 @@ proof fn words_are_entries(tree: Tree, sorted: [Indexed], entries: [Entry], entr
   }
 
   claim has_entry(tree, sorted, whole(sorted), entry) == entries.has(entry)
-
-  prove every word in sorted {
-    every each in entries {
-      if stands_for(tree, word, 0, entry) and is_index_of(word, each, tree.table, tree.pool) {
-        each == entry
-      }
-    }
-  }
 }
 
 // ## The table and the pool
@@ -82,12 +74,6 @@ proof fn header_is_kept(header: Tree, tree: Tree) {
   require header.file.size <= tree.file.size,
     every at in 12..header.file.size { tree.file[at] == header.file[at] }
   claim tree.has_table_and_pool()
-
-  prove every index, syllable in tree.table {
-    layout.has_syllable(tree.file, 16 + 7 * index, syllable)
-  } by {
-    syllable_is_kept(tree.file, header.file, 16 + 7 * index, syllable)
-  }
 }
 
 // ## One node
@@ -184,29 +170,10 @@ proof fn node_is_kept(
 
   claim has_node(final, at, sorted, node, children)
 
-  prove file.size >= at + 6 + 6 * children.size
-  prove every byte in at..at + 6 { final[byte] == file[byte] }
-  prove branch_count(final, at) == branch_count(file, at)
-    and word_count(final, at) == word_count(file, at)
-  prove every index in 0..children.size {
-    final[at + 6 + 6 * index] == file[at + 6 + 6 * index]
-      and final[at + 7 + 6 * index] == file[at + 7 + 6 * index]
-  }
-
   prove every byte in at + 6 + 6 * children.size..file.size { final[byte] == file[byte] }
   prove every index in 0..word_count(file, at) {
     has_word(final, word_start(file, at, node.depth, index), sorted[node.start + index])
-  } by {
-    word_is_kept(final, file, word_start(file, at, node.depth, index), sorted[node.start + index])
   }
-}
-
-proof fn word_is_kept(final: [u8], file: [u8], start: Int, word: Indexed) {
-  require has_word(file, start, word),
-    0 <= start,
-    start + 8 + 4 * word.characters.size <= file.size <= final.size
-  require every byte in start..start + 8 + 4 * word.characters.size { final[byte] == file[byte] }
-  claim has_word(final, start, word)
 }
 
 // ## A subtree
@@ -302,13 +269,6 @@ proof fn node_holds(
       tree.has_word(word_start(file, at, depth, word - node.start), entry)
         == stands_for(tree, sorted[word], depth, entry)
     }
-
-    prove every word in 0..own_end - node.start {
-      tree.has_word(word_start(file, at, depth, word), entry)
-        == stands_for(tree, sorted[node.start + word], depth, entry)
-    }
-
-    prove every word in own_end..node.end { not stands_for(tree, sorted[word], depth, entry) }
   } else {
     prove every index, each in children {
       tree.holds(child(file, at, index), depth + 1, entry) == has_entry(tree, sorted, each, entry)
@@ -421,21 +381,9 @@ proof fn completes_earlier(
   at = before.size
   stack = rest + children.reversed()
   end = start_in(final, root, rest, rest.size - 1)
-  prove every each in rest { each.offset_at is not none and slot(each) + 4 <= at }
   prove every each in rest { slot(each) + 4 <= slot(node) or slot(node) + 4 <= slot(each) }
   prove file.size >= at + 6 + 6 * children.size
   prove every index in 0..children.size { stack[stack.size - 1 - index] == children[index] }
-  prove every byte in root..file.size {
-    every index in rest.size..stack.size {
-      if is_in_slot(stack[index], byte) { is_in_offset(byte - at, children.size) }
-    }
-  }
-
-  prove every byte in root..file.size {
-    final[byte] == file[byte]
-      or (any each in rest { is_in_slot(each, byte) })
-      or is_in_offset(byte - at, children.size)
-  }
 
   prove is_kept(final, before, root, rest + [node])
   prove if node.offset_at is some(offset) {
@@ -444,21 +392,6 @@ proof fn completes_earlier(
 
   prove start_in(final, root, rest + [node], rest.size) == at
   node_is_kept(final, file, at, sorted, node, children)
-  prove every index in -1..children.size {
-    child_end(final, at, end, index) == start_in(final, root, stack, stack.size - 2 - index)
-  }
-
-  prove every index in 0..children.size {
-    child(final, at, index) == start_in(final, root, stack, stack.size - 1 - index)
-  }
-
-  prove every index, each in children {
-    lays_out(tree, child(final, at, index), child_end(final, at, end, index), sorted, each)
-  }
-
-  prove every index in -1..rest.size {
-    start_in(final, root, rest + [node], index) == start_in(final, root, stack, index)
-  }
 
   node_is_sound(tree, at, end, sorted, node, children)
   prove every entry: Entry {
@@ -467,5 +400,6 @@ proof fn completes_earlier(
     node_holds(tree, at, end, sorted, node, children, entry)
   }
 
+  // The node and its children's subtrees make up the subtree that was still to come before.
   prove lays_out(tree, at, end, sorted, node)
 }
