@@ -34,4 +34,6 @@ None.
 - A dictionary that stores a tone on an r, as in `na ř`, opens and is read as it's stored. Building it
   again mends it.
 - Capitals and full-width letters count as plain ones, and a look-alike radical as its character.
+- A build that has saved its dictionary exits with 0, even if it can't print its summary. It says so
+  on standard error.
 - `build` replaces only a dictionary or an empty file. The same lists always give the same bytes.

@@ -61,6 +61,9 @@ fn build(lists: [cli.File], out: cli.File) -> u8 {
 
   claim if succeeds { io.save returned _ }
 
+  // A build never fails once it has replaced the dictionary.
+  claim if io.save returned _ { succeeds and result == 0 }
+
   // A slip such as `-o *.csv` would otherwise cost the teacher a word list.
   if not may_replace(out.path()) {
     fail Failure { message: "{out.text()} isn't a pinyin dictionary, so it won't be replaced" }
@@ -73,7 +76,10 @@ fn build(lists: [cli.File], out: cli.File) -> u8 {
 
   io.save(out.path(), file)
   count = entries.size.with_noun("word", "words")
-  print("wrote {count} in {file.size.with_commas()} bytes\n")
+  io.write_stdout("wrote {count} in {file.size.with_commas()} bytes\n") catch e {
+    return stop(0, "saved {out.text()}, but couldn't say so: {e.unquoted()}")
+  }
+
   0
 }
 

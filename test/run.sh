@@ -26,6 +26,15 @@ expect_exit 0 "$PROGRAM" lookup class.dict "xi'an" --lesson 2
 echo '1  西安  xī ān  lesson 2  complete' | diff - out
 expect_exit 1 "$PROGRAM" lookup class.dict "xi'an" --lesson 1
 
+# A build that has saved its dictionary hasn't failed, even if it can't print that.
+to_full_disk() { "$@" > /dev/full; }
+if [ -c /dev/full ]; then
+  expect_exit 0 to_full_disk "$PROGRAM" build words.csv -o other.dict
+  expect_text err "saved other.dict, but couldn't say so"
+  cmp class.dict other.dict
+  expect_exit 2 to_full_disk "$PROGRAM" lookup class.dict xian --lesson 2
+fi
+
 expect_exit 2 "$PROGRAM" build missing.csv -o class.dict
 expect_text err 'no such file or folder'
 
