@@ -105,7 +105,7 @@ spec fn tone_before_last(reading: [Syllable]) -> Tone? {
   if reading.size < 2 { none } else { reading[reading.size - 2].tone }
 }
 
-pub spec fn can_take(
+spec fn can_take(
   typed: [Letter],
   from: Int,
   end: Int,

@@ -53,6 +53,9 @@ pub fn encode(entries: [Entry]) -> List<u8> {
   prove layout.is_sealed(file)
   proof header_is_kept(Tree { file: header, table, pool }, tree)
   prove can_index(tree, sorted) and is_kept(file, unsealed, header.size, [])
+
+  // Sealing the file changed none of its tree, so that still holds the words.
+  prove lays_out(tree, tree.root(), file.size, sorted, whole(sorted))
   prove every entry: Entry {
     has_entry(tree, sorted, whole(sorted), entry) == entries.has(entry)
   } by {

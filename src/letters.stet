@@ -30,7 +30,7 @@ pub table NotPinyin | message: Str {
 pub fn parse(text: Str) -> List<Letter> {
   spec written = unicode.nfkd(text).char_list().map(symbol => symbol.lower_ascii())
 
-  // All pinyin is accepted, and nothing else is.
+  // Text is refused only if it has no letters, or has a symbol that can't stand where it does.
   claim succeeds == (written.any(is_letter) and is_pinyin(written))
 
   // The letters are those that were written, each with just the break and the tone that follow it.

@@ -118,6 +118,7 @@ fn read_lists(lists: [cli.File]) -> List<Entry> {
 
 fn lookup(source: cli.File, pinyin: Str, lesson: Lesson) -> u8 {
   // What's printed is the whole answer, for this pinyin and this lesson.
+  claim never uses Stdout except [print]
   claim before print(text) {
     any io.read(path, _) returned file {
       path == source.path() and any report.of_offers(ranked) returned table {
@@ -150,6 +151,8 @@ fn lookup(source: cli.File, pinyin: Str, lesson: Lesson) -> u8 {
 }
 
 fn list_readings(source: cli.File, text: Str, lesson: Lesson) -> u8 {
+  // What's printed is the whole answer, for this character and this lesson.
+  claim never uses Stdout except [print]
   claim before print(printed) {
     any io.read(path, _) returned file {
       path == source.path() and any report.of_readings(uses) returned table {

@@ -1,6 +1,6 @@
 // Mandarin's syllables: dividing a listed word's pinyin into them, and writing them with marks.
 import unicode
-import ./divisions { can_take, divides }
+import ./divisions { divides }
 import ./letters { Letter, NotPinyin, Tone }
 
 pub const max_spelling_size = 6  // As in zhuang.
@@ -46,6 +46,7 @@ pub fn parse_reading(text: Str) -> List<Syllable> {
     }
   }
 
+  // No letter, break or tone is lost, moved or made up.
   claim if succeeds {
     letters.parse(text) returns written and is_written_as(result, written, written.size, :neutral)
   }
