@@ -55,26 +55,58 @@ Complete spellings come first, and then the words with the fewest initials. Ties
 lesson, and then to the order of the lists.
 
 ## What's proved
-- No word in a lookup's answer, or in a character's readings, is from a later lesson.
-- Every word that's offered fits the letters, with a syllable ending at each break, and each tone
-  that of its syllable, or on the r of 儿, that of the syllable before. A tone never applies to a
-  syllable that an earlier break has ended. Turning the typed text into letters, breaks and tones is
-  only tested.
+These hold for every run that ends without a panic. Only the dictionary's reader is proved never to
+panic. src/rules.stet joins the main proofs, from the lists' rows through the file to the answers.
+
+**Typed text**
+- Pinyin is read as just the letters, breaks and tones that were written. No apostrophe after a
+  letter, and no tone, is dropped or moved. Text is refused only if it has no letters, an unknown
+  symbol, a tone or ü's dots out of place, or two tones on a letter. The proof starts once
+  Unicode's NFKD has taken the accents off their letters.
+
+**Lookups and readings**
+- A lookup offers every listed word that's learned and fits, by its best division, and no other
+  word.
+- A word fits if a syllable ends at each break, and each tone is that of its syllable, or on the r
+  of 儿, that of the syllable before. A tone never applies to a syllable that an earlier break has
+  ended.
 - Words with fewer initials come first, and a word has none exactly when every letter was typed.
-- Of the words that the search of the tree finds, each one that's learned and fits is offered, by its
-  best division. That the search finds them all is only tested, against a model.
-- Dividing a listed word's pinyin into syllables never leaves a tone from 1 to 4 on the r of 儿.
-  Where that tone goes, and which rows are refused, is only tested.
-- Merging repeated rows loses no reading, and doesn't move one to a later lesson. `readings` finds
-  every reading of a character in the learned words that it's given.
-- No dictionary file, however damaged, makes its reader panic.
-- `build` saves only after the output has passed its check and the lists have been read.
+  Ties go to the earlier lesson, and then to the earlier position.
+- `readings` gives every reading that the character has in the learned words, and no other.
+- Both commands print the table of that answer, for the file, the text and the lesson that they're
+  given. A lookup's rows are ranked from 1, and each has its word, its lesson and the right label,
+  `complete` or `initials`. Each reading has a row with the first lesson that teaches it.
+
+**Word lists**
+- If a listed word's pinyin is accepted, its syllables have just its letters, end at each of its
+  breaks, and have just its tones. A tone from 1 to 4 on the r of 儿 goes to the syllable before. So
+  typing a word as it was listed spells it completely.
+- A row that's accepted has the word, the reading and the lesson of its cells. If one is refused,
+  the build saves nothing.
+- Merging repeated rows leaves one for each reading of a word, with its earliest lesson.
+
+**The file**
+- What `build` saves opens again, and holds just the merged rows, each with its characters,
+  reading, lesson and position. No search of it is refused as damaged.
+- A file is opened only if its magic, its version and its checksum are right.
+- No file, however damaged, makes its reader panic or search forever.
+- Only `build` changes a file. It saves once, to `--out`, after that has passed its check. A build
+  that succeeds has saved, and one that has saved succeeds.
 
 ## What's only tested
-- Reading word lists, the order of ties, and what's printed.
-- A listed word gets the same reading by marks as by digits, if it keeps pinyin's apostrophes.
-- A dictionary gives back the words, readings and lessons that it was built from.
-- A file that's cut short or has a changed bit is refused. Its checksum is checked on every run.
-- `build` never replaces a word list. If it's killed or the power fails, the dictionary is the old
-  one or the new one.
-- A list of 160,000 words, and a word of 9,000 characters.
+- Splitting a list into rows and cells, finding its columns, that no row or list is passed over,
+  and that positions follow the order of the lists. The first of two equal rows is the one that's
+  kept.
+- Which rows are refused, and where run-together pinyin is divided if it has no break. A listed
+  word gets the same reading by marks as by digits, if it keeps pinyin's apostrophes.
+- That each syllable of src/spellings.txt can be listed and found, and that zh, ch and sh are the
+  only initials of two letters. The list itself is taken on trust.
+- That accents, wide letters and look-alike radicals become the plain ones.
+- That no word is offered twice, and no reading is printed twice.
+- How a reading is written with marks, how a table is lined up, the order of a character's readings
+  and the words beside them, the messages, the exit codes and reading the command line.
+- That a good list does get built, up to 160,000 words, and a word of 9,000 characters.
+- That the checksum catches a file that's cut short or has a changed bit, and that a forged file is
+  refused where it breaks the format. A search checks only the nodes that it visits.
+- That the check of `--out` stops `build` from replacing a word list. If it's killed, or the power
+  or the disk fails, the dictionary is the old one or the new one.
