@@ -122,3 +122,11 @@ test "each row that isn't blank is added as it's written, or else reported" (she
 fn with_digits(reading: [Syllable]) -> Text {
   reading.map(each => "{each.spelling.utf8_lossy()}{each.tone.number}").join("")
 }
+
+test "a stray quote doesn't take the rows after it into its cell" {
+  hidden = "a cell's quotes take in another row: remove them if they're stray"
+  expect mistakes_in("word,pinyin,lesson,note\n好,hǎo,1,\"\n妈,mā,1,\"\n") == ["2: {hidden}"]
+  expect mistakes_in("word\tpinyin\tnote\tlesson\n好\thǎo\t\"\t9\n妈\tmā\t\"\t1\n")
+    == ["2: {hidden}"]
+  expect mistakes_in("word,pinyin,lesson,\"note\n寸,cùn,1,1.3\"\n") == ["1: {hidden}"]
+}
