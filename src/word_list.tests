@@ -130,3 +130,37 @@ test "a stray quote doesn't take the rows after it into its cell" {
     == ["2: {hidden}"]
   expect mistakes_in("word,pinyin,lesson,\"note\n寸,cùn,1,1.3\"\n") == ["1: {hidden}"]
 }
+
+// A note as it's typed into a list, where | stands for the separator. A spreadsheet would save only
+// those that are well formed.
+table Note | typed: Str                               | is_well_formed: Bool {
+  plain    | "good"                                   | true
+  quoted   | "\"好| hǎo| 3\""                         | true
+  lines    | "\"as in\n你好| nǐ hǎo\n\"\"hello\"\"\"" | true
+  ditto    | "\""                                     | false
+  unclosed | "\"good"                                 | false
+  unopened | "good\""                                 | false
+}
+
+type NotedRows = List<(Word, Note)> where it.size <= 4
+
+test "whatever its notes hold, a list that's accepted has every word in its own lesson" (
+  rows: NotedRows,
+  separator: Separator,
+  first_column: u8,
+  has_crlf: Bool,
+) {
+  sheet = Sheet { rows: [], separator, first_column, has_crlf }
+  var text = sheet.line(["word", "pinyin", "note", "lesson"], false)
+  for (word, note) in rows {
+    typed = note.typed.replace("|", separator.text)
+    text.add(sheet.line([word.characters(), word.pinyin(), typed, "{word.lesson}"], false))
+  }
+
+  var entries = List<Entry>()
+  if read_into(edit entries, text).is_empty() {
+    expect entries == samples.entries_from(rows.map(row => row.0))
+  } else {
+    expect rows.any(row => not row.1.is_well_formed)
+  }
+}
