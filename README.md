@@ -39,6 +39,8 @@ each such row and writes nothing. [FORMAT.md](FORMAT.md) describes the file that
   mistake, and so is such a digit when a break or a digit comes before the r (`na r3`, `na3r2`).
 - Keep pinyin's apostrophe before a, e and o. `wǎn'ān` is wǎn ān, but `wǎnān` is wǎ nān.
 - Give each reading of a word its own row. A repeated row counts from its earliest lesson.
+- A cell in quotes can have several lines. But if they hold a word, pinyin and a number, set apart as
+  cells are, that's a mistake: stray quotes, such as ditto marks, have probably taken in other rows.
 
 ## Typing
 - Type each syllable in full or by its initial, which is its first letter, or zh, ch or sh. So

@@ -25,7 +25,8 @@ pub fn read_into(edit entries: List<Entry>, text: Str) -> List<Mistake> {
 
   claim every parse_row returned entry { entries.has(entry) }
 
-  var mistakes = List<Mistake>(), reader = csv.reader(text, csv.guess_separator(text))
+  separator = csv.guess_separator(text)
+  var mistakes = List<Mistake>(), reader = csv.reader(text, separator)
   var columns: Columns? = none
   loop {
     has_row = reader.next() catch e {
@@ -33,6 +34,13 @@ pub fn read_into(edit entries: List<Entry>, text: Str) -> List<Mistake> {
     }
 
     if not has_row { break }
+    if reader.row.any(cell => hides_row(cell, separator)) {
+      message = "a cell's quotes take in another row: remove them if they're stray"
+      mistakes.push(Mistake { line: reader.line, message })
+      if columns is none { return mistakes }
+      continue
+    }
+
     cells = reader.row.map(cell => Text(unicode.trim(cell)))
     if cells.all(cell => cell.is_empty()) { continue }
 
@@ -51,6 +59,25 @@ pub fn read_into(edit entries: List<Entry>, text: Str) -> List<Mistake> {
   if columns is none { return [Mistake { line: 1, message: "the list is empty" }] }
   mistakes
 }
+
+// Two stray quotes, such as ditto marks, make one cell of all that's between them. Unlike a note of
+// several lines, that cell has the makings of a row.
+fn hides_row(cell: Str, separator: csv.Separator) -> Bool {
+  if not (cell.has('\n') and cell.has(separator)) { return false }
+  pieces = cell.lines().flat_map(line => line.split(separator).map(piece => unicode.trim(piece)))
+  pieces.any(is_word) and pieces.any(is_reading) and pieces.any(is_number)
+}
+
+fn is_word(text: Str) -> Bool {
+  not text.is_empty() and words.characters_of(text).all(each => unicode.script(each) == :han)
+}
+
+fn is_reading(text: Str) -> Bool {
+  _ = syllables.parse_reading(text) catch _ { return false }
+  true
+}
+
+fn is_number(text: Str) -> Bool { text.parse_digits(10) is not none }
 
 fn parse_header(cells: [Text]) -> Columns {
   Columns {
@@ -97,12 +124,11 @@ fn required_cell(cells: [Text], column: Int, name: Str) -> Str {
 }
 
 fn parse_word(word: Str) -> List<Char> {
-  characters = words.characters_of(word)
-  if characters.any(character => unicode.script(character) != :han) {
+  if not is_word(word) {
     fail BadRow { message: "the word \"{word}\" has something other than Chinese characters" }
   }
 
-  characters
+  words.characters_of(word)
 }
 
 fn parse_pinyin(pinyin: Str) -> List<Syllable> {
