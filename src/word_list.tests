@@ -164,3 +164,18 @@ test "whatever its notes hold, a list that's accepted has every word in its own 
     expect rows.any(row => not row.1.is_well_formed)
   }
 }
+
+test "a comma in a note doesn't change the word's lesson" {
+  unclear = "the row has too many cells to tell its lesson: put quotes around a cell such as 1,000"
+  expect mistakes_in("word,pinyin,english,lesson\n千,qiān,1,000,7\n") == ["2: {unclear}"]
+}
+
+test "a row can have more cells than the first, if its lesson isn't in doubt" {
+  text = each(
+    "word,pinyin,lesson\n千,qiān,7,12\n",
+    "word,pinyin,lesson,english\n千,qiān,7,1,000\n",
+    "word,pinyin,english,lesson\n千,qiān,thousand,7,elfu,\n",
+    "word,pinyin,english,lesson,page\n千,qiān,\"1,000\",7,12\n",
+  )
+  expect rows_in(text) == ["千,qiān,7"]
+}
