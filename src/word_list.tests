@@ -139,6 +139,8 @@ table Note | typed: Str                               | is_well_formed: Bool {
   lines    | "\"as in\n你好| nǐ hǎo\n\"\"hello\"\"\"" | true
   ditto    | "\""                                     | false
   unclosed | "\"good"                                 | false
+  number   | "1|000"                                  | false
+  series   | "one|2| 3|"                              | false
   unopened | "good\""                                 | false
 }
 
