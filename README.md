@@ -41,6 +41,8 @@ each such row and writes nothing. [FORMAT.md](FORMAT.md) describes the file that
 - Give each reading of a word its own row. A repeated row counts from its earliest lesson.
 - A cell in quotes can have several lines. But if they hold a word, pinyin and a number, set apart as
   cells are, that's a mistake: stray quotes, such as ditto marks, have probably taken in other rows.
+- Put quotes around a cell that has a comma, such as `"1,000"`. A row with more cells than the first
+  is a mistake if that leaves two numbers that could be its lesson.
 
 ## Typing
 - Type each syllable in full or by its initial, which is its first letter, or zh, ch or sh. So

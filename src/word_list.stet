@@ -10,8 +10,8 @@ pub data Mistake { line: Int, message: Text }
 
 type BadRow { message: Text }
 
-// Where the columns are. Any others, such as a translation, are ignored.
-type Columns { word: Int, pinyin: Int, lesson: Int }
+// Where the columns are. Any others, such as a translation, are ignored, but are in the count.
+type Columns { word: Int, pinyin: Int, lesson: Int, count: Int }
 
 // Adds the list's good rows to `entries`. Returns a mistake for each of the others, so that the
 // teacher can mend them all at once.
@@ -84,6 +84,7 @@ fn parse_header(cells: [Text]) -> Columns {
     word: find_column(cells, "word"),
     pinyin: find_column(cells, "pinyin"),
     lesson: find_column(cells, "lesson"),
+    count: cells.size,
   }
 }
 
@@ -108,6 +109,11 @@ fn parse_row(cells: [Text], columns: Columns, position: u32) -> Entry {
   word = required_cell(cells, columns.word, "word")
   characters = parse_word(word)
   reading = parse_pinyin(required_cell(cells, columns.pinyin, "pinyin"))
+  if is_lesson_in_doubt(cells, columns) {
+    advice = "put quotes around a cell such as 1,000"
+    fail BadRow { message: "the row has too many cells to tell its lesson: {advice}" }
+  }
+
   lesson = parse_lesson(required_cell(cells, columns.lesson, "lesson"))
   if characters.size != reading.size {
     has = characters.size.with_noun("character", "characters")
@@ -116,6 +122,16 @@ fn parse_row(cells: [Text], columns: Columns, position: u32) -> Entry {
   }
 
   Entry { characters, reading, lesson, position }
+}
+
+// A separator in an ignored cell, as in 1,000, pushes the later cells along unless it's quoted. A
+// word or its pinyin can't be mistaken for a part of that cell, but a lesson can.
+fn is_lesson_in_doubt(cells: [Text], columns: Columns) -> Bool {
+  extra = cells.size - columns.count
+  read_before = [columns.word, columns.pinyin].count(column => column < columns.lesson)
+  extra > 0
+    and columns.lesson > read_before
+    and cells[columns.lesson + 1..][..extra].any(cell => is_number(cell))
 }
 
 fn required_cell(cells: [Text], column: Int, name: Str) -> Str {
