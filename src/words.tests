@@ -15,3 +15,8 @@ test "a radical that looks like a character is that character" {
   entries = entries_of(["\u{2f08},rén,1", "\u{4eba},rén,2"])
   expect without_repeats(entries).map(entry => row_of(entry)) == ["\u{4eba},rén,1"]
 }
+
+test "a radical that looks like a simplified character is that character" {
+  entries = entries_of(["\u{2ed3},cháng,1", "\u{957f},cháng,2", "\u{2ec4}\u{5b89},xī ān,3"])
+  expect without_repeats(entries).map(entry => row_of(entry)) == ["长,cháng,1", "西安,xī ān,3"]
+}
