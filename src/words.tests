@@ -20,3 +20,24 @@ test "a radical that looks like a simplified character is that character" {
   entries = entries_of(["\u{2ed3},cháng,1", "\u{957f},cháng,2", "\u{2ec4}\u{5b89},xī ān,3"])
   expect without_repeats(entries).map(entry => row_of(entry)) == ["长,cháng,1", "西安,xī ān,3"]
 }
+
+// No character in common use looks like these, so a class that learns them sees them as listed.
+const only_radicals = "⺀⺇⺑⺪⺮⺵⺷⺸⺽⻇⻊⻕⻞⻡"
+
+fn has_property(character: Char, name: Str) -> Bool {
+  ranges = unicode.property_ranges(name) else panic("Unicode has that property")
+  ranges.chunks(2).any(range => range[0] <= Int(character) <= range[1])
+}
+
+test "every radical in Unicode counts as one ordinary character, unless it's only a radical" {
+  for code in 0x2e80..0x3000 {
+    radical = Char.of(u32(code)) else panic("it isn't a surrogate")
+    if not has_property(radical, "Radical") { continue }
+    [character] = characters_of("{radical}") else panic("a radical is one character")
+    if only_radicals.char_list().has(radical) {
+      expect character == radical
+    } else {
+      expect (radical, has_property(character, "Unified_Ideograph")) == (radical, true)
+    }
+  }
+}
