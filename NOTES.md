@@ -33,7 +33,9 @@ None.
   1 to 4 is a mistake if it begins the word or follows another r.
 - A dictionary that stores a tone on an r, as in `na ř`, opens and is read as it's stored. Building it
   again mends it.
-- Capitals and full-width letters count as plain ones, and a look-alike radical as its character.
+- Capitals and full-width letters count as plain ones, and a look-alike radical as the character
+  that Unicode gives for it. Radicals that look like no common character, such as ⺮ and ⻊, are kept.
+  If a dictionary stores any other radical, building it again mends it.
 - A build that has saved its dictionary exits with 0, even if it can't print its summary. It says so
   on standard error.
 - `build` replaces only a dictionary or an empty file. The same lists always give the same bytes.

@@ -12,9 +12,18 @@ pub data Entry {
   position: u32,  // Where it came in the teacher's lists, counting from 0.
 } where characters.size == reading.size and reading.size > 0
 
+// The radicals that NFKC leaves alone, each followed by its character. The pairs are Unicode's
+// Equivalent_Unified_Ideograph, less those whose character is above U+FFFF, which few fonts have.
+const radicals_text: Str = embed "radicals.txt"
+
+const radicals: Map<Char, Char> =
+  Map.of(radicals_text.words().map(pair => pair.char_list()), pair => (pair[0], pair[1]))
+
 // Text that's copied from a PDF often has a radical, such as ⼈, where 人 was meant. They look the
-// same, so without NFKC a character's readings would be split between the two.
-pub fn characters_of(word: Str) -> List<Char> { unicode.nfkc(word).char_list() }
+// same, so a character's readings would otherwise be split between the two.
+pub fn characters_of(word: Str) -> List<Char> {
+  unicode.nfkc(word).char_list().map(character => radicals.get(character) else character)
+}
 
 pub fn Entry.word(self) -> Text {
   claim result.char_list() == @characters
