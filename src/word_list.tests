@@ -181,3 +181,8 @@ test "a row can have more cells than the first, if its lesson isn't in doubt" {
   )
   expect rows_in(text) == ["千,qiān,7"]
 }
+
+test "a list's notes can have more commas than it has tabs" {
+  header = "word\tpinyin\tlesson\tmeaning in English, Swahili, Kikuyu, Luo, Kamba"
+  expect rows_in("{header}\n好\thǎo\t1\tgood, nzuri\n") == ["好,hǎo,1"]
+}
