@@ -186,3 +186,28 @@ test "a list's notes can have more commas than it has tabs" {
   header = "word\tpinyin\tlesson\tmeaning in English, Swahili, Kikuyu, Luo, Kamba"
   expect rows_in("{header}\n好\thǎo\t1\tgood, nzuri\n") == ["好,hǎo,1"]
 }
+
+type Separators = List<Separator> where it.size <= 12
+
+// A cell that's punctuated with the separators that the sheet doesn't use, so it needs no quotes.
+fn Sheet.punctuated(self, marks: [Separator]) -> Text {
+  marks.filter(mark => mark != @separator).map(mark => "a{mark.text}").join("") + "z"
+}
+
+test "other separators in an ignored column don't change how a list is read" (
+  heading: Separators,
+  rows: List<(Word, Separators)>,
+  separator: Separator,
+  first_column: u8,
+) {
+  sheet = Sheet { rows: [], separator, first_column, has_crlf: false }
+  var text = sheet.line(["word", "pinyin", sheet.punctuated(heading), "lesson"], false)
+  for (word, marks) in rows {
+    note = sheet.punctuated(marks)
+    text.add(sheet.line([word.characters(), word.pinyin(), note, "{word.lesson}"], false))
+  }
+
+  var entries = List<Entry>()
+  expect read_into(edit entries, text) == []
+  expect entries == samples.entries_from(rows.map(row => row.0))
+}
