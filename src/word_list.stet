@@ -25,7 +25,7 @@ pub fn read_into(edit entries: List<Entry>, text: Str) -> List<Mistake> {
 
   claim every parse_row returned entry { entries.has(entry) }
 
-  separator = csv.guess_separator(text)
+  separator = separator_of(text)
   var mistakes = List<Mistake>(), reader = csv.reader(text, separator)
   var columns: Columns? = none
   loop {
@@ -41,8 +41,8 @@ pub fn read_into(edit entries: List<Entry>, text: Str) -> List<Mistake> {
       continue
     }
 
-    cells = reader.row.map(cell => Text(unicode.trim(cell)))
-    if cells.all(cell => cell.is_empty()) { continue }
+    cells = trimmed(reader.row)
+    if is_blank(cells) { continue }
 
     if columns is some(known) {
       position = u32.of(entries.size) else panic("2^32 entries don't fit in memory")
@@ -59,6 +59,28 @@ pub fn read_into(edit entries: List<Entry>, text: Str) -> List<Mistake> {
   if columns is none { return [Mistake { line: 1, message: "the list is empty" }] }
   mistakes
 }
+
+// The header decides, since a guess can be misled by the punctuation in an ignored column. If no
+// separator gives a header, the guess is the best one for saying what's wrong.
+fn separator_of(text: Str) -> csv.Separator {
+  separators: [csv.Separator; 3] = [',', ';', '\t']
+  separators.first_where(each => has_header(text, each)) else csv.guess_separator(text)
+}
+
+fn has_header(text: Str, separator: csv.Separator) -> Bool {
+  var reader = csv.reader(text, separator)
+  loop {
+    has_row = reader.next() catch _ { false }
+    if not has_row { return false }
+    cells = trimmed(reader.row)
+    if is_blank(cells) { continue }
+    _ = parse_header(cells) catch _ { return false }
+    return true
+  }
+}
+
+fn trimmed(row: [Text]) -> List<Text> { row.map(cell => Text(unicode.trim(cell))) }
+fn is_blank(cells: [Text]) -> Bool { cells.all(cell => cell.is_empty()) }
 
 // Two stray quotes, such as ditto marks, make one cell of all that's between them. Unlike a note of
 // several lines, that cell has the makings of a row.
