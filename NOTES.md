@@ -1,7 +1,25 @@
 # Notes
 
 ## Open questions
-None.
+1. Should a list with only a header be refused? It builds a dictionary of 0 words, which replaces the
+   old one.
+2. Should `build` warn where a missing apostrophe changes a reading? 恋爱 listed as `liànài` is stored
+   as lià nài, by pinyin's rule, but `lian4ai4` is liàn ài. So rule 8 needs the apostrophes. A warning
+   would also fall on correct spellings, such as `fāngàn`.
+3. Should a neutral tone have to be written? `好,hao` and `你好,ni hao3` are accepted, as `吗,ma` is,
+   so a forgotten tone becomes neutral, and `hao3` doesn't find that 好.
+4. Should a syllable be allowed both its mark and its digit? `mā1` is, but `hǎo3` and `èr4` are read as
+   two syllables, so the row is refused for having too many, which is confusing.
+5. What should `build` do if the disk fails in its last step, when the new dictionary is in place but
+   may not survive a power cut? It exits with 2, against rule 7. Exiting with 0 would hide the fault.
+6. Should a TSV list's quotes be plain text? They follow CSV's rules, so a note such as `5" tall` is a
+   mistake unless it's quoted, and some spreadsheets don't quote what they save as TSV.
+7. Should every row have to be one line, with just the header's number of cells? That would refuse
+   some good lists. As it is, a row can get the wrong lesson if it leaves out a cell before the lesson
+   and has a number after it, or if it has a stray comma and also leaves off a cell at its end. Stray
+   quotes can hide a row that has a mistake of its own.
+8. Should the radical ⼾ count as 户? Unicode gives the traditional 戶, so a word that's copied from a
+   PDF in simplified characters can get that one.
 
 ## Rules that must always hold
 1. My apostrophe always ends a syllable: `xi'an` never gives me 先, and `na'r4` never 那儿.
@@ -23,9 +41,9 @@ None.
 - A lookup that finds nothing doesn't say whether a later lesson has a match.
 - Only listed words are offered: listing 银行 doesn't make 行 a word. A word whose two readings both
   fit is offered once for each.
-- A listed syllable has to be one of Mandarin's (src/spellings.txt), and has one mark or one digit,
-  unless the digit follows the r of 儿. A word of several syllables with no tone at all is refused,
-  since its tones were probably forgotten.
+- A listed syllable has to be one of Mandarin's (src/spellings.txt), and has one mark or one digit.
+  It can have both if they agree, and the digit follows the marked letter or the r of 儿. A word of
+  several syllables with no tone at all is refused, since its tones were probably forgotten.
 - `u` isn't ü after l or n, so `nu` doesn't find 女, and `lue` doesn't find 略. After j, q, x and y
   they're the same.
 - 哪儿 listed as `nǎr` is typed `nar`, and not `naer`.
@@ -38,4 +56,6 @@ None.
   If a dictionary stores any other radical, building it again mends it.
 - A build that has saved its dictionary exits with 0, even if it can't print its summary. It says so
   on standard error.
+- A list's cells are set apart by commas, semicolons or tabs, whichever its first row uses to name the
+  columns. Reading a list stops at a quote that CSV doesn't allow, so later mistakes aren't named.
 - `build` replaces only a dictionary or an empty file. The same lists always give the same bytes.

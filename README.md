@@ -95,17 +95,19 @@ panic. src/rules.stet joins the main proofs, from the lists' rows through the fi
 - A file is opened only if its magic, its version and its checksum are right.
 - No file, however damaged, makes its reader panic or search forever.
 - Only `build` changes a file. It saves once, to `--out`, after that has passed its check. A build
-  that succeeds has saved, and one that has saved succeeds.
+  that succeeds has saved, and one whose save succeeds does too. But if the disk fails in the save's
+  last step, the build fails with the new dictionary already in place.
 
 ## What's only tested
 - Splitting a list into rows and cells, finding its columns, that no row or list is passed over,
   and that positions follow the order of the lists. The first of two equal rows is the one that's
-  kept.
+  kept. A stray quote or comma in a note doesn't hide a good row or change a full row's lesson.
 - Which rows are refused, and where run-together pinyin is divided if it has no break. A listed
   word gets the same reading by marks as by digits, if it keeps pinyin's apostrophes.
 - That each syllable of src/spellings.txt can be listed and found, and that zh, ch and sh are the
   only initials of two letters. The list itself is taken on trust.
-- That accents, wide letters and look-alike radicals become the plain ones.
+- That accents, wide letters and look-alike radicals become the plain ones. The pairs in
+  src/radicals.txt are taken on trust.
 - That no word is offered twice, and no reading is printed twice.
 - How a reading is written with marks, how a table is lined up, the order of a character's readings
   and the words beside them, the messages, the exit codes and reading the command line.
@@ -113,4 +115,5 @@ panic. src/rules.stet joins the main proofs, from the lists' rows through the fi
 - That the checksum catches a file that's cut short or has a changed bit, and that a forged file is
   refused where it breaks the format. A search checks only the nodes that it visits.
 - That the check of `--out` stops `build` from replacing a word list. If it's killed, or the power
-  or the disk fails, the dictionary is the old one or the new one.
+  or the disk fails, the dictionary is the old one or the new one. On a disk with no journal, such
+  as most USB sticks, a power cut can lose both.
