@@ -145,6 +145,34 @@ test "a row that gives two tones, or gives the r of 儿 its own, is a mistake" w
   })
 }
 
+// Builds class.dict again from a list that has these mistakes, which has to leave it as it was.
+fn expect_mistakes(list: Str, mistakes: [Str]) {
+  before = read_file_bytes("class.dict")
+  write_file("words.csv", list)
+  named = mistakes.map(mistake => "words.csv:{mistake}\n").join("")
+  count = mistakes.size.with_noun("mistake", "mistakes")
+  expect run_command("build words.csv --out class.dict") == CommandResult {
+    exit_code: 2,
+    stderr: "{named}pinyin: found {count}, so nothing was written\n",
+  }
+
+  expect read_file_bytes("class.dict") == before
+}
+
+test "a missing cell doesn't teach a word early" with scenarios {
+  list = """
+    word,pinyin,english,lesson,page
+    好,hǎo,9,1
+    是,shì,be,2,14
+
+    千,qiān,thousand,7,30,new
+    """
+  with_class(() => expect_mistakes(list, [
+    "2: the row has 4 cells, but the header has 5, so its lesson is in doubt",
+    "5: the row has 6 cells, but the header has 5, so its lesson is in doubt",
+  ]))
+}
+
 test "a build that fails says why, and leaves the old dictionary" with scenarios {
   with_class(() => {
     before = read_file_bytes("class.dict")
