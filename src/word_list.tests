@@ -11,6 +11,11 @@ fn mistakes_in(text: Str) -> List<Text> {
   read_into(edit entries, text).map(mistake => "{mistake.line}: {mistake.message}")
 }
 
+fn lines_refused(text: Str) -> List<Int> {
+  var entries = List<Entry>()
+  read_into(edit entries, text).map(mistake => mistake.line)
+}
+
 test "a list can be saved in any of a spreadsheet's ways" {
   text = each(
     "word,pinyin,lesson\n你好,nǐ hǎo,1\n",
@@ -165,6 +170,52 @@ test "whatever its notes hold, a list that's accepted has every word in its own 
   } else {
     expect rows.any(row => not row.1.is_well_formed)
   }
+}
+
+// What becomes of an ignored cell that holds a number, which could pass for a lesson.
+table Slip  | cells: List<Text> {
+  in_place  | ["12"]
+  left_out  | []
+  split     | ["12", "000"]
+  split_off | ["12", ""]
+}
+
+// Every order of these columns.
+fn orders_of(names: [Text]) -> List<List<Text>> {
+  if names.is_empty() { return [[]] }
+  names.flat_map(first => {
+    orders_of(names.filter(name => name != first)).map(rest => [first] + rest)
+  })
+}
+
+test "in any order of columns, a row whose cells have slipped is refused or has its own lesson" {
+  slip = each(Slip.all)
+  separator = each(Separator.all).text
+  for header in orders_of(["word", "pinyin", "lesson", "page", "unit"]) {
+    cells = header.flat_map(name => match name {
+      "word" => ["好"]
+      "pinyin" => ["hǎo"]
+      "lesson" => ["9"]
+      "page" => slip.cells
+      else => ["1"]
+    })
+
+    text = "{header.join(separator)}\n{cells.join(separator)}\n{separator}\n"
+
+    // An ignored column can push along those after it, and one before the lesson casts doubt on it.
+    names = header.join(" ")
+    is_safe = ["word", "pinyin", "lesson"].all(name => comes_before(names, name, "page"))
+      and comes_before(names, "lesson", "unit")
+    if slip == :in_place or is_safe {
+      expect (text, rows_in(text)) == (text, ["好,hǎo,9"])
+    } else {
+      expect (text, lines_refused(text)) == (text, [2])
+    }
+  }
+}
+
+fn comes_before(names: Str, first: Str, second: Str) -> Bool {
+  names.cut_text(second).0.contains(first)
 }
 
 test "a comma in a note doesn't change the word's lesson" {
