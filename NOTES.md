@@ -14,11 +14,7 @@
    may not survive a power cut? It exits with 2, against rule 7. Exiting with 0 would hide the fault.
 6. Should a TSV list's quotes be plain text? They follow CSV's rules, so a note such as `5" tall` is a
    mistake unless it's quoted, and some spreadsheets don't quote what they save as TSV.
-7. Should every row have to be one line, with just the header's number of cells? That would refuse
-   some good lists. As it is, a row can get the wrong lesson if it leaves out a cell before the lesson
-   and has a number after it, or if it has a stray comma and also leaves off a cell at its end. Stray
-   quotes can hide a row that has a mistake of its own.
-8. Should the radical ⼾ count as 户? Unicode gives the traditional 戶, so a word that's copied from a
+7. Should the radical ⼾ count as 户? Unicode gives the traditional 戶, so a word that's copied from a
    PDF in simplified characters can get that one.
 
 ## Rules that must always hold

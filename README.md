@@ -41,8 +41,11 @@ each such row and writes nothing. [FORMAT.md](FORMAT.md) describes the file that
 - Give each reading of a word its own row. A repeated row counts from its earliest lesson.
 - A cell in quotes can have several lines. But if they hold a word, pinyin and a number, set apart as
   cells are, that's a mistake: stray quotes, such as ditto marks, have probably taken in other rows.
-- Put quotes around a cell that has a comma, such as `"1,000"`. A row with more cells than the first
-  is a mistake if that leaves two numbers that could be its lesson.
+- Put quotes around a cell that has a comma, such as `"1,000"`.
+- If an ignored column comes before `lesson`, a row with more or fewer cells than the header is a
+  mistake. In other lists, rows can be short or long. Blank rows are always skipped.
+- A row that has the header's number of cells is taken as it stands, even if they have slipped. So
+  one that has a stray comma and also lacks a cell can get the wrong lesson.
 
 ## Typing
 - Type each syllable in full or by its initial, which is its first letter, or zh, ch or sh. So
@@ -101,7 +104,8 @@ panic. src/rules.stet joins the main proofs, from the lists' rows through the fi
 ## What's only tested
 - Splitting a list into rows and cells, finding its columns, that no row or list is passed over,
   and that positions follow the order of the lists. The first of two equal rows is the one that's
-  kept. A stray quote or comma in a note doesn't hide a good row or change a full row's lesson.
+  kept. A stray quote in a note doesn't hide a good row.
+- That a row with an ignored cell left out or split in two is refused, or keeps its own lesson.
 - Which rows are refused, and where run-together pinyin is divided if it has no break. A listed
   word gets the same reading by marks as by digits, if it keeps pinyin's apostrophes.
 - That each syllable of src/spellings.txt can be listed and found, and that zh, ch and sh are the

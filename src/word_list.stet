@@ -128,14 +128,14 @@ fn parse_row(cells: [Text], columns: Columns, position: u32) -> Entry {
       and result.position == position
   }
 
+  if cells.size != columns.count and columns.can_lesson_slip() {
+    sizes = "{cells.size.with_noun("cell", "cells")}, but the header has {columns.count}"
+    fail BadRow { message: "the row has {sizes}, so its lesson is in doubt" }
+  }
+
   word = required_cell(cells, columns.word, "word")
   characters = parse_word(word)
   reading = parse_pinyin(required_cell(cells, columns.pinyin, "pinyin"))
-  if is_lesson_in_doubt(cells, columns) {
-    advice = "put quotes around a cell such as 1,000"
-    fail BadRow { message: "the row has too many cells to tell its lesson: {advice}" }
-  }
-
   lesson = parse_lesson(required_cell(cells, columns.lesson, "lesson"))
   if characters.size != reading.size {
     has = characters.size.with_noun("character", "characters")
@@ -146,14 +146,10 @@ fn parse_row(cells: [Text], columns: Columns, position: u32) -> Entry {
   Entry { characters, reading, lesson, position }
 }
 
-// A separator in an ignored cell, as in 1,000, pushes the later cells along unless it's quoted. A
-// word or its pinyin can't be mistaken for a part of that cell, but a lesson can.
-fn is_lesson_in_doubt(cells: [Text], columns: Columns) -> Bool {
-  extra = cells.size - columns.count
-  read_before = [columns.word, columns.pinyin].count(column => column < columns.lesson)
-  extra > 0
-    and columns.lesson > read_before
-    and cells[columns.lesson + 1..][..extra].any(cell => is_number(cell))
+// An ignored cell that's left out, or split as 1,000 is, moves the later cells along. A word or its
+// pinyin can't be mistaken for another column's cell, but a lesson can.
+fn Columns.can_lesson_slip(self) -> Bool {
+  @lesson > [@word, @pinyin].count(column => column < @lesson)
 }
 
 fn required_cell(cells: [Text], column: Int, name: Str) -> Str {

@@ -219,15 +219,15 @@ fn comes_before(names: Str, first: Str, second: Str) -> Bool {
 }
 
 test "a comma in a note doesn't change the word's lesson" {
-  unclear = "the row has too many cells to tell its lesson: put quotes around a cell such as 1,000"
+  unclear = "the row has 5 cells, but the header has 4, so its lesson is in doubt"
   expect mistakes_in("word,pinyin,english,lesson\n千,qiān,1,000,7\n") == ["2: {unclear}"]
+  expect mistakes_in("word,pinyin,english,lesson\n千,qiān,thousand,7,elfu\n") == ["2: {unclear}"]
 }
 
 test "a row can have more cells than the first, if its lesson isn't in doubt" {
   text = each(
     "word,pinyin,lesson\n千,qiān,7,12\n",
     "word,pinyin,lesson,english\n千,qiān,7,1,000\n",
-    "word,pinyin,english,lesson\n千,qiān,thousand,7,elfu,\n",
     "word,pinyin,english,lesson,page\n千,qiān,\"1,000\",7,12\n",
   )
   expect rows_in(text) == ["千,qiān,7"]
