@@ -173,6 +173,17 @@ test "a missing cell doesn't teach a word early" with scenarios {
   ]))
 }
 
+test "ditto marks don't hide a row that has a mistake of its own" with scenarios {
+  list = """
+    word,pinyin,note,lesson
+    好,hǎo,",9
+    妈妈,mama,",1
+    是,shì,be,2
+    """
+  advice = "remove any stray quote, or put the note on one line"
+  with_class(() => expect_mistakes(list, ["2: a cell's quotes may take in another row: {advice}"]))
+}
+
 test "a build that fails says why, and leaves the old dictionary" with scenarios {
   with_class(() => {
     before = read_file_bytes("class.dict")
