@@ -172,6 +172,44 @@ test "whatever its notes hold, a list that's accepted has every word in its own 
   }
 }
 
+// A quote that has strayed into a cell, where _ stands for what the cell held.
+table Stray | typed: Str {
+  ditto     | "\""
+  opening   | "\"_"
+  closing   | "_\""
+}
+
+// Returns the row's line once for each way that a quote can stray into its note.
+fn Sheet.with_stray_quote(self, row: Row) -> List<Text> {
+  Stray.all.map(stray => {
+    var cells = row.cells()
+    cells[2] = stray.typed.replace("_", "good")
+    @line(cells, row is :bad(_, :cut_short))
+  })
+}
+
+test "no two stray quotes make a row vanish, even one with a mistake of its own" (
+  first: Word,
+  second: Word,
+  fault: Fault?,
+  separator: Separator,
+  first_column: u8,
+  has_crlf: Bool,
+) {
+  sheet = Sheet { rows: [], separator, first_column, has_crlf }
+  header = sheet.line(["word", "pinyin", "note", "lesson"], false)
+  lower: Row = if fault is some(flaw) { :bad(second, flaw) } else { :good(second) }
+  for above in sheet.with_stray_quote(:good(first)) {
+    for below in sheet.with_stray_quote(lower) {
+      text = header + above + below
+      var entries = List<Entry>()
+      if read_into(edit entries, text).is_empty() {
+        expect (text, entries, fault) == (text, samples.entries_from([first, second]), none)
+      }
+    }
+  }
+}
+
 // What becomes of an ignored cell that holds a number, which could pass for a lesson.
 table Slip  | cells: List<Text> {
   in_place  | ["12"]
