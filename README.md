@@ -39,9 +39,10 @@ each such row and writes nothing. [FORMAT.md](FORMAT.md) describes the file that
   mistake, and so is such a digit when a break or a digit comes before the r (`na r3`, `na3r2`).
 - Keep pinyin's apostrophe before a, e and o. `wǎn'ān` is wǎn ān, but `wǎnān` is wǎ nān.
 - Give each reading of a word its own row. A repeated row counts from its earliest lesson.
-- A cell in quotes can have several lines. But if they hold a word, pinyin and a number, set apart as
-  cells are, that's a mistake: stray quotes, such as ditto marks, have probably taken in other rows.
-- Put quotes around a cell that has a comma, such as `"1,000"`.
+- In a comma or semicolon list, put quotes around a cell that has the list's separator, such as
+  `"1,000"`, or a line break. A cell that has both is a mistake, named by its row's first line, since
+  that's how stray quotes, such as ditto marks, take in other rows. An honest note with both is
+  refused too: put it on one line, or use other punctuation in it.
 - If an ignored column comes before `lesson`, a row with more or fewer cells than the header is a
   mistake. In other lists, rows can be short or long. Blank rows are always skipped.
 - A row that has the header's number of cells is taken as it stands, even if they have slipped. So
@@ -104,7 +105,7 @@ panic. src/rules.stet joins the main proofs, from the lists' rows through the fi
 ## What's only tested
 - Splitting a list into rows and cells, finding its columns, that no row or list is passed over,
   and that positions follow the order of the lists. The first of two equal rows is the one that's
-  kept. A stray quote in a note doesn't hide a good row.
+  kept. Stray quotes in the notes don't hide a row, even one with a mistake of its own.
 - That a row with an ignored cell left out or split in two is refused, or keeps its own lesson.
 - Which rows are refused, and where run-together pinyin is divided if it has no break. A listed
   word gets the same reading by marks as by digits, if it keeps pinyin's apostrophes.

@@ -34,8 +34,9 @@ pub fn read_into(edit entries: List<Entry>, text: Str) -> List<Mistake> {
     }
 
     if not has_row { break }
-    if reader.row.any(cell => hides_row(cell, separator)) {
-      message = "a cell's quotes take in another row: remove them if they're stray"
+    if reader.row.any(cell => may_hide_row(cell, separator)) {
+      advice = "remove any stray quote, or put the note on one line"
+      message = "a cell's quotes may take in another row: {advice}"
       mistakes.push(Mistake { line: reader.line, message })
       if columns is none { return mistakes }
       continue
@@ -82,24 +83,13 @@ fn has_header(text: Str, separator: csv.Separator) -> Bool {
 fn trimmed(row: [Text]) -> List<Text> { row.map(cell => Text(unicode.trim(cell))) }
 fn is_blank(cells: [Text]) -> Bool { cells.all(cell => cell.is_empty()) }
 
-// Two stray quotes, such as ditto marks, make one cell of all that's between them. Unlike a note of
-// several lines, that cell has the makings of a row.
-fn hides_row(cell: Str, separator: csv.Separator) -> Bool {
-  if not (cell.has('\n') and cell.has(separator)) { return false }
-  pieces = cell.lines().flat_map(line => line.split(separator).map(piece => unicode.trim(piece)))
-  pieces.any(is_word) and pieces.any(is_reading) and pieces.any(is_number)
+// Two stray quotes, such as ditto marks, make one cell of all that's between them. An honest note
+// can look just the same, so it's refused too.
+fn may_hide_row(cell: Str, separator: csv.Separator) -> Bool {
+  has_line_break(cell) and cell.has(separator)
 }
 
-fn is_word(text: Str) -> Bool {
-  not text.is_empty() and words.characters_of(text).all(each => unicode.script(each) == :han)
-}
-
-fn is_reading(text: Str) -> Bool {
-  _ = syllables.parse_reading(text) catch _ { return false }
-  true
-}
-
-fn is_number(text: Str) -> Bool { text.parse_digits(10) is not none }
+fn has_line_break(cell: Str) -> Bool { cell.has('\n') or cell.has('\r') }
 
 fn parse_header(cells: [Text]) -> Columns {
   Columns {
@@ -158,11 +148,12 @@ fn required_cell(cells: [Text], column: Int, name: Str) -> Str {
 }
 
 fn parse_word(word: Str) -> List<Char> {
-  if not is_word(word) {
+  characters = words.characters_of(word)
+  if characters.any(each => unicode.script(each) != :han) {
     fail BadRow { message: "the word \"{word}\" has something other than Chinese characters" }
   }
 
-  words.characters_of(word)
+  characters
 }
 
 fn parse_pinyin(pinyin: Str) -> List<Syllable> {

@@ -128,25 +128,36 @@ fn with_digits(reading: [Syllable]) -> Text {
   reading.map(each => "{each.spelling.utf8_lossy()}{each.tone.number}").join("")
 }
 
+const hidden =
+  "a cell's quotes may take in another row: remove any stray quote, or put the note on one line"
+
 test "a stray quote doesn't take the rows after it into its cell" {
-  hidden = "a cell's quotes take in another row: remove them if they're stray"
   expect mistakes_in("word,pinyin,lesson,note\n好,hǎo,1,\"\n妈,mā,1,\"\n") == ["2: {hidden}"]
   expect mistakes_in("word\tpinyin\tnote\tlesson\n好\thǎo\t\"\t9\n妈\tmā\t\"\t1\n")
     == ["2: {hidden}"]
   expect mistakes_in("word,pinyin,lesson,\"note\n寸,cùn,1,1.3\"\n") == ["1: {hidden}"]
 }
 
+test "a note can have a line break or the list's separator, but not both" {
+  (separator, other) = each((",", ";"), (";", ","))
+  line_break = each("\n", "\r\n", "\r")
+  start = "word,pinyin,lesson,note\n好,hǎo,1,".replace(",", separator)
+  expect rows_in("{start}\"good{separator} well\"\n") == ["好,hǎo,1"]
+  expect rows_in("{start}\"good{other}{line_break}well\"\n") == ["好,hǎo,1"]
+  expect mistakes_in("{start}\"good{separator}{line_break}well\"\n") == ["2: {hidden}"]
+}
+
 // A note as it's typed into a list, where | stands for the separator. A spreadsheet would save only
 // those that are well formed.
-table Note | typed: Str                               | is_well_formed: Bool {
-  plain    | "good"                                   | true
-  quoted   | "\"好| hǎo| 3\""                         | true
-  lines    | "\"as in\n你好| nǐ hǎo\n\"\"hello\"\"\"" | true
-  ditto    | "\""                                     | false
-  unclosed | "\"good"                                 | false
-  number   | "1|000"                                  | false
-  series   | "one|2| 3|"                              | false
-  unopened | "good\""                                 | false
+table Note | typed: Str                              | is_well_formed: Bool {
+  plain    | "good"                                  | true
+  quoted   | "\"好| hǎo| 3\""                        | true
+  lines    | "\"as in\n你好 nǐ hǎo\n\"\"hello\"\"\"" | true
+  ditto    | "\""                                    | false
+  unclosed | "\"good"                                | false
+  number   | "1|000"                                 | false
+  series   | "one|2| 3|"                             | false
+  unopened | "good\""                                | false
 }
 
 type NotedRows = List<(Word, Note)> where it.size <= 4
@@ -201,11 +212,9 @@ test "no two stray quotes make a row vanish, even one with a mistake of its own"
   lower: Row = if fault is some(flaw) { :bad(second, flaw) } else { :good(second) }
   for above in sheet.with_stray_quote(:good(first)) {
     for below in sheet.with_stray_quote(lower) {
-      text = header + above + below
       var entries = List<Entry>()
-      if read_into(edit entries, text).is_empty() {
-        expect (text, entries, fault) == (text, samples.entries_from([first, second]), none)
-      }
+      is_refused = not read_into(edit entries, header + above + below).is_empty()
+      expect is_refused or (fault is none and entries == samples.entries_from([first, second]))
     }
   }
 }
