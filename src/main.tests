@@ -184,6 +184,23 @@ test "ditto marks don't hide a row that has a mistake of its own" with scenarios
   with_class(() => expect_mistakes(list, ["2: a cell's quotes may take in another row: {advice}"]))
 }
 
+test "a digit is the tone of the syllable that it ends, whatever marks that has" with scenarios {
+  list = """
+    word,pinyin,lesson
+    西安,xīan1,1
+    好,hǎo4,1
+    你好,hǎo3,1
+    可爱,kěai4,1
+    西安,xīān1,1
+    那儿,nàr4,1
+    """
+  with_class(() => expect_mistakes(list, [
+    "2: 西安 has 2 characters, but xiān has 1 syllable",
+    "3: the pinyin \"hǎo4\" has two tones on one syllable, and the tones differ",
+    "4: 你好 has 2 characters, but hǎo has 1 syllable",
+  ]))
+}
+
 test "a build that fails says why, and leaves the old dictionary" with scenarios {
   with_class(() => {
     before = read_file_bytes("class.dict")

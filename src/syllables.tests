@@ -33,6 +33,15 @@ test "a missing apostrophe is forgiven where there's no other way to divide" {
   expect numbered(each("jīè", "jīè ")) == "ji1 e4"
 }
 
+test "a syllable can have both its mark and its digit" {
+  expect numbered("hǎo3") == "hao3"
+  expect numbered("èr4") == "er4"
+  expect numbered("zhōng1wén2") == "zhong1 wen2"
+  expect numbered("xīan1") == "xian1"
+  expect numbered(each("xī'an1", "xīān1")) == "xi1 an1"
+  expect numbered("kěai4") == "ke3 ai4"
+}
+
 test "the r of 儿 and an interjection are syllables" {
   expect numbered("nǎr") == "na3 r5"
   expect numbered("yìdiǎnr") == "yi4 dian3 r5"
