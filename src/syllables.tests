@@ -92,7 +92,7 @@ test "every syllable reads back from its marks, but r only as neutral" {
 }
 
 // A syllable as a teacher means it, perhaps with the r of 儿, and how she chooses to write it.
-type Style = mark | digit_before_r | digit_last | mark_and_digit
+type Style = mark | digit_before_r | digit_last | both_before_r | both_last
 type Written { index: u16, tone: Tone, has_r: Bool, style: Style, has_space: Bool }
 type WrittenWord = List<Written> where 1 <= it.size <= 4
 
@@ -106,9 +106,10 @@ fn pinyin_of(spelling: Spelling, written: Written) -> Text {
   r = if not written.has_r { "" } else if needs_break { " r" } else { "r" }
   match written.style {
     :digit_last if r == "r" => "{plain}r{digit}"
-    :mark_and_digit if r == "r" => "{marked}r{digit}"
-    :mark | :mark_and_digit => if needs_break { "{marked}{r} " } else { "{marked}{r}" }
+    :both_last if r == "r" => "{marked}r{digit}"
+    :mark => if needs_break { "{marked}{r} " } else { "{marked}{r}" }
     :digit_before_r | :digit_last => "{plain}{digit}{r}"
+    :both_before_r | :both_last => "{marked}{digit}{r}"
   }
 }
 
@@ -128,7 +129,7 @@ fn expect_as_meant(word: [Written]) {
   expect (text, numbered(text)) == (text, meant)
 }
 
-test "a word gets the reading that was meant, by marks or by digits" (word: WrittenWord) {
+test "a word gets the reading that was meant, by marks, digits or both" (word: WrittenWord) {
   expect_as_meant(word)
 }
 
@@ -137,6 +138,40 @@ test "every syllable keeps its tone before the r of 儿, however that's written"
   for index in 0..without_r.size {
     for tone in Tone.all {
       expect_as_meant([Written { index: u16(index), tone, has_r: true, style, has_space: false }])
+    }
+  }
+}
+
+// Syllables that run together with no apostrophe, where it's easiest to divide them wrongly.
+type Piece = a | e | o | ai | an | er | n | ng | ha | ke | xi | xia | xian | fan | gan
+
+fn run_together(pieces: [(Piece, Tone)]) -> Text {
+  pieces
+    .map(((piece, tone)) => {
+      with_marks([Syllable.of(piece.name.bytes, tone) else panic("it's in the list")])
+    })
+    .join("")
+}
+
+test "a digit divides letters as an apostrophe does, and has to agree with its syllable's mark" (
+  first: (Piece, Tone),
+  second: (Piece, Tone)?,
+) {
+  text = "hǎo " + run_together(if second is some(piece) { [first, piece] } else { [first] })
+  for digit in Tone.all {
+    var meant = parse_reading("{text}'") catch _ {
+      expect parse_reading("{text}{digit.number}") fails _
+      continue
+    }
+
+    // A digit from 1 to 4 after the r of 儿 is the tone of the syllable before.
+    is_passed_back = meant[meant.size - 1].is_suffix() and digit != :neutral
+    edit ended = meant[meant.size - if is_passed_back { 2 } else { 1 }]
+    if ended.tone == :neutral or ended.tone == digit {
+      ended.tone = digit
+      expect parse_reading("{text}{digit.number}") == meant
+    } else {
+      expect parse_reading("{text}{digit.number}") fails NotPinyin.two_tones
     }
   }
 }
