@@ -8,13 +8,11 @@
    would also fall on correct spellings, such as `fāngàn`.
 3. Should a neutral tone have to be written? `好,hao` and `你好,ni hao3` are accepted, as `吗,ma` is,
    so a forgotten tone becomes neutral, and `hao3` doesn't find that 好.
-4. Should a syllable be allowed both its mark and its digit? `mā1` is, but `hǎo3` and `èr4` are read as
-   two syllables, so the row is refused for having too many, which is confusing.
-5. What should `build` do if the disk fails in its last step, when the new dictionary is in place but
+4. What should `build` do if the disk fails in its last step, when the new dictionary is in place but
    may not survive a power cut? It exits with 2, against rule 7. Exiting with 0 would hide the fault.
-6. Should a TSV list's quotes be plain text? They follow CSV's rules, so a note such as `5" tall` is a
+5. Should a TSV list's quotes be plain text? They follow CSV's rules, so a note such as `5" tall` is a
    mistake unless it's quoted, and some spreadsheets don't quote what they save as TSV.
-7. Should the radical ⼾ count as 户? Unicode gives the traditional 戶, so a word that's copied from a
+6. Should the radical ⼾ count as 户? Unicode gives the traditional 戶, so a word that's copied from a
    PDF in simplified characters can get that one.
 
 ## Rules that must always hold
@@ -25,7 +23,8 @@
 5. I'm offered every word that I've learned and that fits, however my letters have to be divided.
 6. A character keeps every reading that the teacher supplied.
 7. A build that fails leaves my files as they were, and a damaged dictionary is refused.
-8. A word gets the same reading whether I write its tones as marks or as digits.
+8. A word gets the same reading whether I write its tones as marks, as digits or as both, if I keep
+   pinyin's apostrophes.
 
 ## Other rules
 - A plain lookup offers single listed words. `woshi` finds nothing unless 我是 is in a list, and `ni`
@@ -37,8 +36,7 @@
 - A lookup that finds nothing doesn't say whether a later lesson has a match.
 - Only listed words are offered: listing 银行 doesn't make 行 a word. A word whose two readings both
   fit is offered once for each.
-- A listed syllable has to be one of Mandarin's (src/spellings.txt), and has one mark or one digit.
-  It can have both if they agree, and the digit follows the marked letter or the r of 儿. A word of
+- A listed syllable has to be one of Mandarin's (src/spellings.txt), and has at most one mark. A word of
   several syllables with no tone at all is refused, since its tones were probably forgotten.
 - `u` isn't ü after l or n, so `nu` doesn't find 女, and `lue` doesn't find 略. After j, q, x and y
   they're the same.

@@ -34,6 +34,9 @@ each such row and writes nothing. [FORMAT.md](FORMAT.md) describes the file that
 
 - A word is Chinese characters, with one syllable for each. The 儿 of `nǎr` is the syllable `r`.
 - Write tones as marks or digits: `nǐhǎo`, `nǐ hǎo` or `ni3hao3`. A syllable with no tone is neutral.
+- A digit is the tone of the syllable that it ends, and divides the letters as an apostrophe would.
+  If that syllable has a mark too, they have to agree: `hǎo3` is hǎo, and `hǎo4` is a mistake.
+  `xīan1` is one syllable, but `xī'an1` and `xīān1` are two.
 - The r of 儿 is always neutral, and a digit from 1 to 4 after it is the tone of the syllable before.
   So `nǎr`, `nar3`, `nǎr3`, `na3r` and `na3 r5` are one reading. Two different tones (`nǎr4`) are a
   mistake, and so is such a digit when a break or a digit comes before the r (`na r3`, `na3r2`).
@@ -108,7 +111,8 @@ panic. src/rules.stet joins the main proofs, from the lists' rows through the fi
   kept. Stray quotes in the notes don't hide a row, even one with a mistake of its own.
 - That a row with an ignored cell left out or split in two is refused, or keeps its own lesson.
 - Which rows are refused, and where run-together pinyin is divided if it has no break. A listed
-  word gets the same reading by marks as by digits, if it keeps pinyin's apostrophes.
+  word gets the same reading by marks, by digits or by both, if it keeps pinyin's apostrophes, and
+  a digit divides its letters as an apostrophe would.
 - That each syllable of src/spellings.txt can be listed and found, and that zh, ch and sh are the
   only initials of two letters. The list itself is taken on trust.
 - That accents, wide letters and look-alike radicals become the plain ones. The pairs in

@@ -16,6 +16,7 @@ pub fn Tone.of_number(number: Int) -> Tone? { Tone.all.first_where(tone => tone.
 pub data Letter {
   ascii: u8,                    // From a to z, with v for ü.
   tone: Tone? = none,           // From a mark on this letter, or a digit after it.
+  has_mark: Bool = false,       // Its tone is written as a mark, and perhaps as a digit too.
   ends_syllable: Bool = false,  // An apostrophe, a space, a hyphen or a digit follows.
 }
 
@@ -126,6 +127,7 @@ fn add_symbol(edit letters: List<Letter>, symbol: Char) {
     else => {
       tone = Tone.all.first_where(each => each.mark == symbol) else fail NotPinyin.unknown_symbol
       set_tone(edit letters, tone)
+      letters[letters.size - 1].has_mark = true
     }
   }
 }
@@ -146,6 +148,7 @@ fn set_tone(edit letters: List<Letter>, tone: Tone) {
 spec fn is_letter(symbol: Char) -> Bool { symbol is 'a'..='z' }
 spec fn is_separator(symbol: Char) -> Bool { symbol is '\'' | '’' | '‘' | 'ʼ' | ' ' | '-' }
 spec fn is_break(symbol: Char) -> Bool { is_separator(symbol) or symbol is '0'..='5' }
+spec fn is_mark(symbol: Char) -> Bool { symbol is '\u{304}' | '\u{301}' | '\u{30c}' | '\u{300}' }
 spec fn is_dots(symbol: Char) -> Bool { symbol is ':' | '\u{308}' }
 
 spec fn tone_of(symbol: Char) -> Tone? {
@@ -186,6 +189,7 @@ spec fn usual_spelling(symbols: [Char], index: Int) -> Int {
 // Whether the letter has just the break and the tone that are written after it.
 spec fn has_break_and_tone(letter: Letter, after: [Char]) -> Bool {
   letter.ends_syllable == after.any(is_break)
+    and letter.has_mark == after.any(is_mark)
     and (every symbol in after { tone_of(symbol) is none or tone_of(symbol) == letter.tone })
     and (letter.tone is none or any symbol in after { tone_of(symbol) == letter.tone })
 }

@@ -58,6 +58,8 @@ test "a lookup needs pinyin, a lesson and a sound dictionary" with scenarios {
   with_class(() => {
     expect run_command("lookup class.dict 好 -l 1")
       == refused("\"好\" has something other than letters, tones and apostrophes")
+    expect run_command("lookup class.dict mǎ4 -l 1")
+      == refused("\"mǎ4\" has two tones on one syllable")
     expect run_command("lookup class.dict '' -l 1") == refused("\"\" has no letters")
     expect run_command("lookup class.dict ma").exit_code == 2
     expect run_command("lookup class.dict ma --lesson=-1").exit_code == 2
@@ -137,7 +139,7 @@ test "a row that gives two tones, or gives the r of 儿 its own, is a mistake" w
     toned_r = "gives a tone to the r of 儿, which is always neutral"
     expect run_command("build bad.csv --out bad.dict") == CommandResult {
       exit_code: 2,
-      stderr: "bad.csv:2: the pinyin \"nǎr4\" has two tones on one syllable\n"
+      stderr: "bad.csv:2: the pinyin \"nǎr4\" has two tones on one syllable, and the tones differ\n"
         + "bad.csv:4: the pinyin \"na r3\" {toned_r}\n"
         + "bad.csv:6: the pinyin \"na3r2\" {toned_r}\n"
         + "pinyin: found 3 mistakes, so nothing was written\n",

@@ -118,21 +118,27 @@ fn first_spelling(written: [Letter]) -> Spelling? {
   last_resort
 }
 
-// A syllable has no break inside it, and no more than one tone.
+// A syllable has no break inside it, and no more than one mark. A digit is only a break here.
 fn can_be_one_syllable(piece: [Letter]) -> Bool {
   require not piece.is_empty()
 
   piece[..piece.size - 1].all(letter => not letter.ends_syllable)
-    and piece.count(letter => letter.tone is not none) <= 1
+    and piece.count(letter => letter.has_mark) <= 1
 }
 
+// Fails if the syllable's mark and its digit differ.
 fn tone_of(piece: [Letter]) -> Tone {
-  claim result == :neutral or any letter in piece { letter.tone == result }
-  claim if piece.count(letter => letter.tone is not none) <= 1 {
+  claim if succeeds {
+    result == :neutral or any letter in piece { letter.tone == result }
+  }
+
+  claim if succeeds {
     every letter in piece { letter.tone is none or letter.tone == result }
   }
 
-  piece.filter_map(letter => letter.tone).first() else :neutral
+  tone = piece.filter_map(letter => letter.tone).first() else :neutral
+  if piece.any(letter => letter.tone is some(other) and other != tone) { fail NotPinyin.two_tones }
+  tone
 }
 
 // Writes a reading with tone marks, as in "nǐ hǎo". The r of 儿 joins the syllable before it.
@@ -197,7 +203,7 @@ spec fn spells(piece: [Letter], spelling: [u8]) -> Bool {
 spec fn begins_with(written: [Letter], spelling: [u8]) -> Bool {
   spelling.size <= written.size
     and spells(written[..spelling.size], spelling)
-    and written[..spelling.size].count(letter => letter.tone is not none) <= 1
+    and written[..spelling.size].count(letter => letter.has_mark) <= 1
 }
 
 proof fn written_reading_divides(reading: [Syllable], written: [Letter], end: Int, passed: Tone) {

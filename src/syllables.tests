@@ -28,7 +28,7 @@ test "run-together pinyin is divided by the apostrophe rule" {
 test "a missing apostrophe is forgiven where there's no other way to divide" {
   expect numbered("kěài") == "ke3 ai4"
   expect numbered(each("xīān", "xīān'", "xīān ")) == "xi1 an1"
-  expect numbered("hǎo4") == "ha3 o4"  // Two tones are never one syllable.
+  expect numbered("hǎò") == "ha3 o4"  // Two marks are never one syllable.
   expect numbered("xǐài") == "xi3 ai4"
   expect numbered(each("jīè", "jīè ")) == "ji1 e4"
 }
@@ -40,6 +40,10 @@ test "a syllable can have both its mark and its digit" {
   expect numbered("xīan1") == "xian1"
   expect numbered(each("xī'an1", "xīān1")) == "xi1 an1"
   expect numbered("kěai4") == "ke3 ai4"
+}
+
+test "a syllable's mark and its digit have to agree" {
+  expect parse_reading(each("hǎo4", "mǎ4", "hǎo5", "hǎo0", "èr5", "jīe4")) fails NotPinyin.two_tones
 }
 
 test "the r of 儿 and an interjection are syllables" {

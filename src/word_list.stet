@@ -159,6 +159,7 @@ fn parse_word(word: Str) -> List<Char> {
 fn parse_pinyin(pinyin: Str) -> List<Syllable> {
   syllables.parse_reading(pinyin) catch e {
     reason = match e {
+      NotPinyin(:two_tones) => "has two tones on one syllable, and the tones differ"
       NotPinyin(problem) => problem.message
       BadReading(problem) => problem.message
     }
