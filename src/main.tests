@@ -203,6 +203,22 @@ test "a digit is the tone of the syllable that it ends, whatever marks that has"
   ]))
 }
 
+const tabs_and_quotes = "\"word\"\t\"pinyin\"\tnote\tlesson\n"
+  + "你\tnǐ\t\"you\" (informal)\t1\n"
+  + "高\tgāo\t5\" tall\t2\n"
+  + "好\thǎo\t\"\t9\n"
+  + "\"很\"\t\"hěn\"\t\"\t1\n"
+
+test "quotes in a tab-separated list's notes are plain text" with scenarios {
+  with_class(() => {
+    write_file("words.tsv", tabs_and_quotes)
+    expect run_command("build words.tsv --out class.dict")
+      == printed("wrote 4 words in 166 bytes\n")
+    expect run_command("lookup class.dict h --lesson 8")
+      == printed("1  很  hěn  lesson 1  initials\n")
+  })
+}
+
 test "a build that fails says why, and leaves the old dictionary" with scenarios {
   with_class(() => {
     before = read_file_bytes("class.dict")
