@@ -309,3 +309,39 @@ test "other separators in an ignored column don't change how a list is read" (
   expect read_into(edit entries, text) == []
   expect entries == samples.entries_from(rows.map(row => row.0))
 }
+
+table Scrap | text: Str {
+  quote     | "\""
+  word      | "tall"
+  space     | " "
+  comma     | ","
+  semicolon | ";"
+}
+
+type Scraps = List<Scrap> where it.size <= 4
+type TabbedRow { word: Word, note: Scraps, has_quotes: Bool }
+
+// A line with these cells and a note, which is typed just as it is.
+fn Sheet.tabbed(self, cells: [Text], note: [Scrap], has_quotes: Bool) -> Text {
+  typed = cells.map(cell => if has_quotes { "\"{cell}\"" } else { cell })
+  @line([typed[0], typed[1], note.map(scrap => scrap.text).join(""), typed[2]], false)
+}
+
+test "a tab-separated list has a row for each line, whatever quotes its notes hold" (
+  heading: Scraps,
+  has_quotes: Bool,
+  rows: List<TabbedRow>,
+  first_column: u8,
+  has_crlf: Bool,
+) {
+  sheet = Sheet { rows: [], separator: :tab, first_column, has_crlf }
+  var text = sheet.tabbed(["word", "pinyin", "lesson"], heading, has_quotes)
+  for row in rows {
+    cells: List<Text> = [row.word.characters(), row.word.pinyin(), "{row.word.lesson}"]
+    text.add(sheet.tabbed(cells, row.note, row.has_quotes))
+  }
+
+  var entries = List<Entry>()
+  expect read_into(edit entries, text) == []
+  expect entries == samples.entries_from(rows.map(row => row.word))
+}
