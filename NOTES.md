@@ -10,9 +10,7 @@
    so a forgotten tone becomes neutral, and `hao3` doesn't find that 好.
 4. What should `build` do if the disk fails in its last step, when the new dictionary is in place but
    may not survive a power cut? It exits with 2, against rule 7. Exiting with 0 would hide the fault.
-5. Should a TSV list's quotes be plain text? They follow CSV's rules, so a note such as `5" tall` is a
-   mistake unless it's quoted, and some spreadsheets don't quote what they save as TSV.
-6. Should the radical ⼾ count as 户? Unicode gives the traditional 戶, so a word that's copied from a
+5. Should the radical ⼾ count as 户? Unicode gives the traditional 戶, so a word that's copied from a
    PDF in simplified characters can get that one.
 
 ## Rules that must always hold
@@ -51,5 +49,8 @@
 - A build that has saved its dictionary exits with 0, even if it can't print its summary. It says so
   on standard error.
 - A list's cells are set apart by commas, semicolons or tabs, whichever its first row uses to name the
-  columns. Reading a list stops at a quote that CSV doesn't allow, so later mistakes aren't named.
+  columns. Spaces around a cell are ignored, and between tabs, so are those around its quotes.
+- Reading a comma or semicolon list stops at a quote that CSV doesn't allow, so later mistakes aren't
+  named. Reading any list stops at a CR with no LF after it, except within CSV's quotes, where that
+  counts as a line break.
 - `build` replaces only a dictionary or an empty file. The same lists always give the same bytes.

@@ -46,6 +46,8 @@ each such row and writes nothing. [FORMAT.md](FORMAT.md) describes the file that
   `"1,000"`, or a line break. A cell that has both is a mistake, named by its row's first line, since
   that's how stray quotes, such as ditto marks, take in other rows. An honest note with both is
   refused too: put it on one line, or use other punctuation in it.
+- In a tab-separated list, every line is a row and every tab ends a cell. Quotes are plain text,
+  except that a pair around a whole cell is taken off. So a cell can't have several lines.
 - If an ignored column comes before `lesson`, a row with more or fewer cells than the header is a
   mistake. In other lists, rows can be short or long. Blank rows are always skipped.
 - A row that has the header's number of cells is taken as it stands, even if they have slipped. So

@@ -26,7 +26,8 @@ pub fn read_into(edit entries: List<Entry>, text: Str) -> List<Mistake> {
   claim every parse_row returned entry { entries.has(entry) }
 
   separator = separator_of(text)
-  var mistakes = List<Mistake>(), reader = csv.reader(text, separator)
+  source = as_csv(text, separator)
+  var mistakes = List<Mistake>(), reader = csv.reader(source, separator)
   var columns: Columns? = none
   loop {
     has_row = reader.next() catch e {
@@ -42,7 +43,7 @@ pub fn read_into(edit entries: List<Entry>, text: Str) -> List<Mistake> {
       continue
     }
 
-    cells = trimmed(reader.row)
+    cells = cells_of(reader.row, separator)
     if is_blank(cells) { continue }
 
     if columns is some(known) {
@@ -69,18 +70,33 @@ fn separator_of(text: Str) -> csv.Separator {
 }
 
 fn has_header(text: Str, separator: csv.Separator) -> Bool {
-  var reader = csv.reader(text, separator)
+  source = as_csv(text, separator)
+  var reader = csv.reader(source, separator)
   loop {
     has_row = reader.next() catch _ { false }
     if not has_row { return false }
-    cells = trimmed(reader.row)
+    cells = cells_of(reader.row, separator)
     if is_blank(cells) { continue }
     _ = parse_header(cells) catch _ { return false }
     return true
   }
 }
 
-fn trimmed(row: [Text]) -> List<Text> { row.map(cell => Text(unicode.trim(cell))) }
+// Between tabs, quotes are plain text, so this escapes them for the CSV reader.
+fn as_csv(text: Str, separator: csv.Separator) -> Text {
+  if separator != '\t' { return text }
+  csv.repair(text, separator, csv.Leniency { quotes: :off })
+}
+
+fn cells_of(row: [Text], separator: csv.Separator) -> List<Text> {
+  row.map(cell => Text(unicode.trim(if separator == '\t' { unquoted(cell) } else { cell })))
+}
+
+// Takes off a pair of quotes that's around the whole cell.
+fn unquoted(cell: Str) -> Str {
+  unicode.trim(cell).strip_prefix("\"")?.strip_suffix("\"") else cell
+}
+
 fn is_blank(cells: [Text]) -> Bool { cells.all(cell => cell.is_empty()) }
 
 // Two stray quotes, such as ditto marks, make one cell of all that's between them. An honest note

@@ -133,8 +133,8 @@ const hidden =
 
 test "a stray quote doesn't take the rows after it into its cell" {
   expect mistakes_in("word,pinyin,lesson,note\n好,hǎo,1,\"\n妈,mā,1,\"\n") == ["2: {hidden}"]
-  expect mistakes_in("word\tpinyin\tnote\tlesson\n好\thǎo\t\"\t9\n妈\tmā\t\"\t1\n")
-    == ["2: {hidden}"]
+  expect rows_in("word\tpinyin\tnote\tlesson\n好\thǎo\t\"\t9\n妈\tmā\t\"\t1\n")
+    == ["好,hǎo,9", "妈,mā,1"]
   expect mistakes_in("word,pinyin,lesson,\"note\n寸,cùn,1,1.3\"\n") == ["1: {hidden}"]
 }
 
@@ -148,7 +148,7 @@ test "a note can have a line break or the list's separator, but not both" {
 }
 
 // A note as it's typed into a list, where | stands for the separator. A spreadsheet would save only
-// those that are well formed.
+// those that are well formed as CSV.
 table Note | typed: Str                              | is_well_formed: Bool {
   plain    | "good"                                  | true
   quoted   | "\"好| hǎo| 3\""                        | true
@@ -158,6 +158,11 @@ table Note | typed: Str                              | is_well_formed: Bool {
   number   | "1|000"                                 | false
   series   | "one|2| 3|"                             | false
   unopened | "good\""                                | false
+}
+
+// Between tabs, quotes neither do harm nor hold a cell together.
+fn Note.is_allowed(self, separator: Separator) -> Bool {
+  if separator == :tab { not (@typed.has('|') or @typed.has('\n')) } else { @is_well_formed }
 }
 
 type NotedRows = List<(Word, Note)> where it.size <= 4
@@ -179,7 +184,7 @@ test "whatever its notes hold, a list that's accepted has every word in its own 
   if read_into(edit entries, text).is_empty() {
     expect entries == samples.entries_from(rows.map(row => row.0))
   } else {
-    expect rows.any(row => not row.1.is_well_formed)
+    expect rows.any(row => not row.1.is_allowed(separator))
   }
 }
 
@@ -308,6 +313,21 @@ test "other separators in an ignored column don't change how a list is read" (
   var entries = List<Entry>()
   expect read_into(edit entries, text) == []
   expect entries == samples.entries_from(rows.map(row => row.0))
+}
+
+test "between tabs, only a pair of quotes around a whole cell is taken off" {
+  header = "word\tpinyin\tlesson\tnote\n"
+  expect rows_in("\u{feff}\"\"\n{header}\" 好 \"\t \"hǎo\" \t\"1\"\n\"\"\t\"\"\n") == ["好,hǎo,1"]
+  word = each("\"", "\"好", "好\"", "\"\"好\"\"", "\"好\"好")
+  expect lines_refused("{header}{word}\thǎo\t1\n") == [2]
+}
+
+test "between tabs, quotes don't keep a tab or a line break in a cell" {
+  header = "word\tpinyin\tnote\tlesson\n"
+  expect lines_refused("{header}好\thǎo\t\"good\twell\"\t1\n") == [2]
+  expect lines_refused("{header}\n好\thǎo\t\"good\nwell\"\t1\n") == [3, 4]
+  expect mistakes_in("word\tpinyin\tlesson\tnote\n好\thǎo\t1\t\"\r妈\tmā\t1\t\"\n")
+    == ["2: a CR isn't followed by an LF"]
 }
 
 table Scrap | text: Str {
