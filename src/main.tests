@@ -219,6 +219,16 @@ test "quotes in a tab-separated list's notes are plain text" with scenarios {
   })
 }
 
+test "a list with only a header doesn't wipe the dictionary" with scenarios {
+  with_class(() => {
+    before = read_file_bytes("class.dict")
+    write_file("next.csv", "word,pinyin,lesson\n")
+    expect run_command("build next.csv --out class.dict")
+      == refused("the lists have no words, so nothing was written")
+    expect read_file_bytes("class.dict") == before
+  })
+}
+
 test "a build that fails says why, and leaves the old dictionary" with scenarios {
   with_class(() => {
     before = read_file_bytes("class.dict")
