@@ -61,6 +61,11 @@ fn build(lists: [cli.File], out: cli.File) -> u8 {
 
   claim if succeeds { io.save returned _ }
 
+  // A dictionary is never replaced by an empty one.
+  claim before io.save(_, file) {
+    any encoder.encode(saved) returned encoded { encoded == file and not saved.is_empty() }
+  }
+
   // A build never fails once it has replaced the dictionary.
   claim if io.save returned _ { succeeds and result == 0 }
 
