@@ -1,16 +1,14 @@
 # Notes
 
 ## Open questions
-1. Should a list with only a header be refused? It builds a dictionary of 0 words, which replaces the
-   old one.
-2. Should `build` warn where a missing apostrophe changes a reading? 恋爱 listed as `liànài` is stored
+1. Should `build` warn where a missing apostrophe changes a reading? 恋爱 listed as `liànài` is stored
    as lià nài, by pinyin's rule, but `lian4ai4` is liàn ài. So rule 8 needs the apostrophes. A warning
    would also fall on correct spellings, such as `fāngàn`.
-3. Should a neutral tone have to be written? `好,hao` and `你好,ni hao3` are accepted, as `吗,ma` is,
+2. Should a neutral tone have to be written? `好,hao` and `你好,ni hao3` are accepted, as `吗,ma` is,
    so a forgotten tone becomes neutral, and `hao3` doesn't find that 好.
-4. What should `build` do if the disk fails in its last step, when the new dictionary is in place but
+3. What should `build` do if the disk fails in its last step, when the new dictionary is in place but
    may not survive a power cut? It exits with 2, against rule 7. Exiting with 0 would hide the fault.
-5. Should the radical ⼾ count as 户? Unicode gives the traditional 戶, so a word that's copied from a
+4. Should the radical ⼾ count as 户? Unicode gives the traditional 戶, so a word that's copied from a
    PDF in simplified characters can get that one.
 
 ## Rules that must always hold

@@ -30,7 +30,8 @@ It exits with 0 when it's done, 1 if no word fits, and 2 for a mistake or a file
 ## Word lists
 Save a spreadsheet as UTF-8 CSV or TSV, with a first row that names the columns `word`, `pinyin` and
 `lesson`. Other columns are ignored. `build` takes any number of lists. If a row is wrong, it names
-each such row and writes nothing. [FORMAT.md](FORMAT.md) describes the file that it writes.
+each such row and writes nothing. Nor does it write if the lists have no words between them.
+[FORMAT.md](FORMAT.md) describes the file that it writes.
 
 - A word is Chinese characters, with one syllable for each. The 儿 of `nǎr` is the syllable `r`.
 - Write tones as marks or digits: `nǐhǎo`, `nǐ hǎo` or `ni3hao3`. A syllable with no tone is neutral.
@@ -101,6 +102,7 @@ panic. src/rules.stet joins the main proofs, from the lists' rows through the fi
 **The file**
 - What `build` saves opens again, and holds just the merged rows, each with its characters,
   reading, lesson and position. No search of it is refused as damaged.
+- `build` never saves a dictionary that has no words.
 - A file is opened only if its magic, its version and its checksum are right.
 - No file, however damaged, makes its reader panic or search forever.
 - Only `build` changes a file. It saves once, to `--out`, after that has passed its check. A build

@@ -75,6 +75,10 @@ fn build(lists: [cli.File], out: cli.File) -> u8 {
   }
 
   entries = words.without_repeats(read_lists(lists))
+  if entries.is_empty() {
+    fail Failure { message: "the lists have no words, so nothing was written" }
+  }
+
   file = encoder.encode(entries) catch _ {
     fail Failure { message: "the dictionary would be larger than 4 GiB" }
   }

@@ -229,6 +229,16 @@ test "a list with only a header doesn't wipe the dictionary" with scenarios {
   })
 }
 
+test "a list with only a header is fine beside one that has words" with scenarios {
+  with_class(() => {
+    write_file("next.csv", "word,pinyin,lesson\n,,\n")
+    expect run_command("build next.csv next.csv --out new.dict").exit_code == 2
+    expect read_file_bytes("new.dict") is none
+    expect run_command("build next.csv one.csv two.tsv next.csv --out new.dict").exit_code == 0
+    expect read_file_bytes("new.dict") == read_file_bytes("class.dict")
+  })
+}
+
 test "a build that fails says why, and leaves the old dictionary" with scenarios {
   with_class(() => {
     before = read_file_bytes("class.dict")
