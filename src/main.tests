@@ -239,6 +239,32 @@ test "a list with only a header is fine beside one that has words" with scenario
   })
 }
 
+const copied_list = """
+  word,pinyin,lesson,note
+  好,hǎo3,1,"good
+  well"
+  二,èr4,1
+  中文,zhōng1wén2,2,Chinese, the language
+  西安,xī'an1,3,
+  窗\u{2f3e},chuānghu,3,"window, pane"
+  戶口,hùkǒu,3,traditional
+  """
+
+test "the radical U+2F3E counts as 户, in lists and in readings, and 戶 stays 戶" with scenarios {
+  with_class(() => {
+    write_file("words.csv", copied_list)
+    write_file("next.csv", "word,pinyin,lesson\n")
+    expect run_command("build words.csv next.csv --out class.dict")
+      == printed("wrote 6 words in 344 bytes\n")
+    for character in ["户", "\u{2f3e}"] {
+      expect run_command("readings class.dict {character} --lesson 3")
+        == printed("hu  lesson 3  窗户\n")
+    }
+
+    expect run_command("readings class.dict 戶 --lesson 3") == printed("hù  lesson 3  戶口\n")
+  })
+}
+
 test "a build that fails says why, and leaves the old dictionary" with scenarios {
   with_class(() => {
     before = read_file_bytes("class.dict")
