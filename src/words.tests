@@ -41,3 +41,16 @@ test "every radical in Unicode counts as one ordinary character, unless it's onl
     }
   }
 }
+
+test "an ordinary character stays itself, and no look-alike becomes the traditional 戶" {
+  ordinary = unicode.property_ranges("Unified_Ideograph") else panic("Unicode has that property")
+  for code in 0..0x40000 {  // All of Unicode's Chinese characters are in these four planes.
+    character = Char.of(u32(code)) else continue
+    counted = characters_of("{character}")
+    if ordinary.chunks(2).any(range => range[0] <= code <= range[1]) {
+      expect counted == [character]
+    } else {
+      expect (code, counted.has('戶')) == (code, false)
+    }
+  }
+}
