@@ -8,8 +8,6 @@
    so a forgotten tone becomes neutral, and `hao3` doesn't find that 好.
 3. What should `build` do if the disk fails in its last step, when the new dictionary is in place but
    may not survive a power cut? It exits with 2, against rule 7. Exiting with 0 would hide the fault.
-4. Should the radical ⼾ count as 户? Unicode gives the traditional 戶, so a word that's copied from a
-   PDF in simplified characters can get that one.
 
 ## Rules that must always hold
 1. My apostrophe always ends a syllable: `xi'an` never gives me 先, and `na'r4` never 那儿.
@@ -44,6 +42,8 @@
 - Capitals and full-width letters count as plain ones, and a look-alike radical as the character
   that Unicode gives for it. Radicals that look like no common character, such as ⺮ and ⻊, are kept.
   If a dictionary stores any other radical, building it again mends it.
+- The radical ⼾ (U+2F3E) counts as 户, in lists and in `readings`, though Unicode gives 戶. A 戶 that's
+  written as such stays 戶. If a dictionary has 戶 for that radical, building it again mends it.
 - A build that has saved its dictionary exits with 0, even if it can't print its summary. It says so
   on standard error.
 - A list's cells are set apart by commas, semicolons or tabs, whichever its first row uses to name the

@@ -22,7 +22,9 @@ const radicals: Map<Char, Char> =
 // Text that's copied from a PDF often has a radical, such as ⼈, where 人 was meant. They look the
 // same, so a character's readings would otherwise be split between the two.
 pub fn characters_of(word: Str) -> List<Char> {
-  unicode.nfkc(word).char_list().map(character => radicals.get(character) else character)
+  // NFKC would make this radical the traditional 戶, though it's printed like the simplified one.
+  simplified = word.replace("\u{2f3e}", "户")
+  unicode.nfkc(simplified).char_list().map(character => radicals.get(character) else character)
 }
 
 pub fn Entry.word(self) -> Text {
