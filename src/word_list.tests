@@ -138,6 +138,11 @@ test "a stray quote doesn't take the rows after it into its cell" {
   expect mistakes_in("word,pinyin,lesson,\"note\n寸,cùn,1,1.3\"\n") == ["1: {hidden}"]
 }
 
+test "a ditto mark that ends a row, and one that begins the next, don't join them" {
+  expect mistakes_in("lesson,word,pinyin,note\n1,好,hǎo,\"\n\",妈,mā,mother\n") == ["2: {hidden}"]
+  expect mistakes_in("word,pinyin,lesson,note\n好,hǎo,1,\"\n\",hào,6\n") == ["2: {hidden}"]
+}
+
 test "a note can have a line break or the list's separator, but not both" {
   (separator, other) = each((",", ";"), (";", ","))
   line_break = each("\n", "\r\n", "\r")
