@@ -200,13 +200,17 @@ table Stray | typed: Str {
   closing   | "_\""
 }
 
-// Returns the row's line once for each way that a quote can stray into its note.
+// Returns the row's line once for each way that a quote can stray into one of its cells.
 fn Sheet.with_stray_quote(self, row: Row) -> List<Text> {
-  Stray.all.map(stray => {
+  // After a quote, the two cells of a row that's cut short are just like the end of an honest note.
+  is_cut = row is :bad(_, :cut_short)
+  columns: List<Int> = if is_cut { [2] } else { [0, 1, 2, 3] }
+  columns.flat_map(column => Stray.all.map(stray => {
     var cells = row.cells()
-    cells[2] = stray.typed.replace("_", "good")
-    @line(cells, row is :bad(_, :cut_short))
-  })
+    cells[2] = "good"
+    cells[column] = stray.typed.replace("_", cells[column])
+    @line(cells, is_cut)
+  }))
 }
 
 test "no two stray quotes make a row vanish, even one with a mistake of its own" (
