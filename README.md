@@ -47,6 +47,10 @@ each such row and writes nothing. Nor does it write if the lists have no words b
   `"1,000"`, or a line break. A cell that has both is a mistake, named by its row's first line, since
   that's how stray quotes, such as ditto marks, take in other rows. An honest note with both is
   refused too: put it on one line, or use other punctuation in it.
+- Stray quotes can also end one row and begin the next. So a row with more cells than the header is a
+  mistake if two or more of them follow a line break's cell. But if the second row has fewer than
+  three cells, or the two together are no longer than the header, or the first is the header itself,
+  they look just like a cell of two lines, and are taken for one.
 - In a tab-separated list, every line is a row and every tab ends a cell. Quotes are plain text,
   except that a pair around a whole cell is taken off. So a cell can't have several lines.
 - If an ignored column comes before `lesson`, a row with more or fewer cells than the header is a
@@ -112,7 +116,7 @@ panic. src/rules.stet joins the main proofs, from the lists' rows through the fi
 ## What's only tested
 - Splitting a list into rows and cells, finding its columns, that no row or list is passed over,
   and that positions follow the order of the lists. The first of two equal rows is the one that's
-  kept. Stray quotes in the notes don't hide a row, even one with a mistake of its own.
+  kept. Stray quotes don't hide a row, even one with a mistake of its own, within the limits above.
 - That a row with an ignored cell left out or split in two is refused, or keeps its own lesson.
 - Which rows are refused, and where run-together pinyin is divided if it has no break. A listed
   word gets the same reading by marks, by digits or by both, if it keeps pinyin's apostrophes, and

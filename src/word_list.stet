@@ -35,16 +35,16 @@ pub fn read_into(edit entries: List<Entry>, text: Str) -> List<Mistake> {
     }
 
     if not has_row { break }
-    if reader.row.any(cell => may_hide_row(cell, separator)) {
+    cells = cells_of(reader.row, separator)
+    if is_blank(cells) { continue }
+
+    if may_hide_row(reader.row, separator, columns) {
       advice = "remove any stray quote, or put the note on one line"
       message = "a cell's quotes may take in another row: {advice}"
       mistakes.push(Mistake { line: reader.line, message })
       if columns is none { return mistakes }
       continue
     }
-
-    cells = cells_of(reader.row, separator)
-    if is_blank(cells) { continue }
 
     if columns is some(known) {
       position = u32.of(entries.size) else panic("2^32 entries don't fit in memory")
@@ -101,8 +101,14 @@ fn is_blank(cells: [Text]) -> Bool { cells.all(cell => cell.is_empty()) }
 
 // Two stray quotes, such as ditto marks, make one cell of all that's between them. An honest note
 // can look just the same, so it's refused too.
-fn may_hide_row(cell: Str, separator: csv.Separator) -> Bool {
-  has_line_break(cell) and cell.has(separator)
+fn may_hide_row(row: [Text], separator: csv.Separator, columns: Columns?) -> Bool {
+  if row.any(cell => has_line_break(cell) and cell.has(separator)) { return true }
+
+  // Quotes that end one row and begin the next take in no separator. They leave a row that's too
+  // long, with a line after the break that has the three cells of another.
+  columns is some(known)
+    and row.size > known.count
+    and row[..row.size - 2].any(cell => has_line_break(cell))
 }
 
 fn has_line_break(cell: Str) -> Bool { cell.has('\n') or cell.has('\r') }

@@ -143,6 +143,14 @@ test "a ditto mark that ends a row, and one that begins the next, don't join the
   expect mistakes_in("word,pinyin,lesson,note\n好,hǎo,1,\"\n\",hào,6\n") == ["2: {hidden}"]
 }
 
+test "a note can have a line break in a long row, if what follows is too short to be a row" {
+  text = each(
+    "word,pinyin,lesson,note\n好,hǎo,1,\"good\nwell\",nzuri\n\"\n\",,,,\n",
+    "word,pinyin,lesson,note,page,unit\n好,hǎo,1,\"good\nwell\",12,3\n",
+  )
+  expect rows_in(text) == ["好,hǎo,1"]
+}
+
 test "a note can have a line break or the list's separator, but not both" {
   (separator, other) = each((",", ";"), (";", ","))
   line_break = each("\n", "\r\n", "\r")
