@@ -1,13 +1,11 @@
 # Notes
 
 ## Open questions
-1. Should `build` warn where a missing apostrophe changes a reading? 恋爱 listed as `liànài` is stored
-   as lià nài, by pinyin's rule, but `lian4ai4` is liàn ài. So rule 8 needs the apostrophes. A warning
-   would also fall on correct spellings, such as `fāngàn`.
-2. Should a neutral tone have to be written? `好,hao` and `你好,ni hao3` are accepted, as `吗,ma` is,
-   so a forgotten tone becomes neutral, and `hao3` doesn't find that 好.
-3. What should `build` do if the disk fails in its last step, when the new dictionary is in place but
-   may not survive a power cut? It exits with 2, against rule 7. Exiting with 0 would hide the fault.
+1. Should a cell of several lines always be a mistake? The owner allows one that has no separator, and
+   long rows, but also says that no quote can make a row vanish. These clash where one stray quote
+   ends a row and another begins the next, as in `1,好,hǎo,"` and then `",妈,mā,mother`. There rule 9
+   wins: the joined row is refused if it's longer than the header and its last line has three cells or
+   more, even if it's honest. Otherwise it can't be told from a note, and the second row is still lost.
 
 ## Rules that must always hold
 1. My apostrophe always ends a syllable: `xi'an` never gives me 先, and `na'r4` never 那儿.
@@ -16,9 +14,12 @@
 4. I'm never offered a word from a lesson after mine.
 5. I'm offered every word that I've learned and that fits, however my letters have to be divided.
 6. A character keeps every reading that the teacher supplied.
-7. A build that fails leaves my files as they were, and a damaged dictionary is refused.
+7. A build that fails or is refused leaves my files as they were, and a damaged dictionary is refused.
+   There's one exception: if the disk fails in the save's last step, `build` exits with 2, though the
+   new dictionary may be in place.
 8. A word gets the same reading whether I write its tones as marks, as digits or as both, if I keep
    pinyin's apostrophes.
+9. Every row of my lists is either built or refused. No quote can make one vanish.
 
 ## Other rules
 - A plain lookup offers single listed words. `woshi` finds nothing unless 我是 is in a list, and `ni`
@@ -30,8 +31,11 @@
 - A lookup that finds nothing doesn't say whether a later lesson has a match.
 - Only listed words are offered: listing 银行 doesn't make 行 a word. A word whose two readings both
   fit is offered once for each.
-- A listed syllable has to be one of Mandarin's (src/spellings.txt), and has at most one mark. A word of
-  several syllables with no tone at all is refused, since its tones were probably forgotten.
+- A listed syllable has to be one of Mandarin's (src/spellings.txt), and has at most one mark.
+- Pinyin's apostrophes are the teacher's job, and `build` gives no warning where one is missing. 恋爱
+  listed as `liànài` is stored as lià nài.
+- A listed syllable with no tone is neutral, with no warning, as in `好,hao` and `你好,ni hao3`. But a
+  word of several syllables with no tone at all is refused, since its tones were probably forgotten.
 - `u` isn't ü after l or n, so `nu` doesn't find 女, and `lue` doesn't find 略. After j, q, x and y
   they're the same.
 - 哪儿 listed as `nǎr` is typed `nar`, and not `naer`.
