@@ -25,6 +25,11 @@ echo '1  中国学生  zhōng guó xué shēng  lesson 21  complete' | diff - ou
 "$PROGRAM" readings many.dict 好 -l 40 > out
 expect_lines 1
 
+# The same words between tabs, with a stray quote in every row.
+awk -F, '{ print $1 "\t" $2 "\t5\" tall\t" $3 }' many.csv > many.tsv
+"$PROGRAM" build many.tsv -o tabs.dict > out
+cmp many.dict tabs.dict
+
 # One word of 9,000 characters, which makes a deep tree, and letters with very many divisions.
 repeat() { awk -v text="$1" 'BEGIN { for (i = 0; i < 3000; i++) printf "%s", text }'; }
 printf 'word,pinyin,lesson\n%s,%s,1\n' "$(repeat 南安南)" "$(repeat nan2an1nan2)" > long.csv
