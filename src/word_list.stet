@@ -84,7 +84,7 @@ fn has_header(text: Str, separator: csv.Separator) -> Bool {
 
 // Between tabs, quotes are plain text, so this escapes them for the CSV reader.
 fn as_csv(text: Str, separator: csv.Separator) -> Text {
-  if separator != '\t' { return text }
+  if separator != '\t' or not text.has('"') { return text }
   csv.repair(text, separator, csv.Leniency { quotes: :off })
 }
 
