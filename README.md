@@ -47,14 +47,15 @@ each such row and writes nothing. Nor does it write if the lists have no words b
   `"1,000"`, or a line break. A cell that has both is a mistake, named by its row's first line, since
   that's how stray quotes, such as ditto marks, take in other rows. An honest note with both is
   refused too: put it on one line, or use other punctuation in it.
-- Stray quotes can also end one row and begin the next. So a row with more cells than the header is a
-  mistake if two or more of them follow a line break's cell. But if the second row has fewer than
-  three cells, or the two together are no longer than the header, or the first is the header itself,
-  they look just like a cell of two lines, and are taken for one.
+- Stray quotes can also end one row and begin the next, which joins them into one long row. So a row
+  of several lines is a mistake if it has more cells than the header, and three or more are on its
+  later lines. Joined rows that are shorter than that, or a row that's joined to the header, look
+  just like a cell of two lines, and are taken for one.
 - In a tab-separated list, every line is a row and every tab ends a cell. Quotes are plain text,
   except that a pair around a whole cell is taken off. So a cell can't have several lines.
 - If an ignored column comes before `lesson`, a row with more or fewer cells than the header is a
-  mistake. In other lists, rows can be short or long. Blank rows are always skipped.
+  mistake. In other lists, rows can be short or long, and their cells are counted from the left.
+  Blank rows are always skipped.
 - A row that has the header's number of cells is taken as it stands, even if they have slipped. So
   one that has a stray comma and also lacks a cell can get the wrong lesson.
 
