@@ -1,29 +1,42 @@
 # Notes
 
 ## Open questions
-1. Should a cell of several lines always be a mistake? The owner allows one that has no separator, and
-   long rows, but also says that no quote can make a row vanish. These clash where one stray quote
-   ends a row and another begins the next, as in `1,好,hǎo,"` and then `",妈,mā,mother`. There rule 9
-   wins: the joined row is refused if it's longer than the header and its last line has three cells or
-   more, even if it's honest. Otherwise it can't be told from a note, and the second row is still lost.
+1. Is a phrase's punctuation one of its characters? Rarely, initials let the same characters with the
+   same reading fit with a comma in two places, as 南，安安南 and 南安，安南 both fit `nan,anan`. They
+   count as one phrase, which is punctuated by the way that ranks best. If two ways have the same
+   words and as many initials, the first word that takes more letters decides.
 
 ## Rules that must always hold
 1. My apostrophe always ends a syllable: `xi'an` never gives me 先, and `na'r4` never 那儿.
 2. A tone that I type is always respected: `ma3` never gives me 妈, and `nar3` never 那儿.
 3. Words that I spelled in full come before words that only match by initials.
 4. I'm never offered a word from a lesson after mine.
-5. I'm offered every word that I've learned and that fits, however my letters have to be divided.
+5. `lookup` offers me every word that I've learned and that fits, however my letters have to be
+   divided.
 6. A character keeps every reading that the teacher supplied.
 7. A build that fails or is refused leaves my files as they were, and a damaged dictionary is refused.
    There's one exception: if the disk fails in the save's last step, `build` exits with 2, though the
    new dictionary may be in place.
 8. A word gets the same reading whether I write its tones as marks, as digits or as both, if I keep
    pinyin's apostrophes.
-9. Every row of my lists is either built or refused. No quote can make one vanish.
+9. Every row of my lists is either built or refused. No quote can make one vanish. There's one
+   exception: rows that stray quotes join, and that can't be told from a cell of several lines, are
+   taken for such a cell. README.md says which those are.
+10. A phrase has only words that I've learned, accounts for every letter, and respects every
+    apostrophe and tone that I typed.
+11. No phrase is left out for one that ranks worse, however my letters have to be divided.
+12. Nothing that `phrase` prints, messages included, depends on the words of a later lesson.
 
 ## Other rules
-- A plain lookup offers single listed words. `woshi` finds nothing unless 我是 is in a list, and `ni`
-  doesn't offer 你好.
+- `lookup` offers single listed words, and refuses punctuation. There `woshi` finds nothing unless
+  我是 is in a list, and `ni` doesn't offer 你好.
+- If 儿 is listed by itself as `r`, it can carry the tone of the word before it in a phrase, so `nar3`
+  gives 哪 and 儿.
+- What Unicode counts as a form of `,.?!` or `。`, such as `．`, is that punctuation. `…` is three full
+  stops, and so a mistake. Any other punctuation, such as `、`, is a mistake too.
+- A tone digit is still a break when `phrase` decides whether letters are spelled out, so `ha3o` is
+  and `h3ao` isn't.
+- `stuck at` writes ü as u after j, q, x and y, as pinyin does.
 - Only a listed tone matches, even if it changes in speech. A teacher who wants both `bu4shi4` and
   `bu2shi4` lists 不是 twice.
 - `--lesson` is required, so that forgetting it can't show later words. It includes that lesson.
