@@ -141,6 +141,25 @@ fn tone_of(piece: [Letter]) -> Tone {
   tone
 }
 
+// Says, for each position up to the end, whether the letters from there on are spelled out: they
+// can all be cut into syllables that have a vowel, with none across a break. Tones are ignored.
+pub fn spelled_out_from(typed: [Letter]) -> List<Bool> {
+  var is_spelled_out = List.filled(typed.size + 1, false)
+  is_spelled_out[typed.size] = true
+  for start in reverse 0..typed.size {
+    for end in start + 1..min(start + max_spelling_size, typed.size) + 1 {
+      spelling = typed[start..end].map(letter => letter.ascii)
+      if is_spelled_out[end] and spellings.has(spelling) and spelling.find_in(vowels) is not none {
+        is_spelled_out[start] = true
+      }
+
+      if typed[end - 1].ends_syllable { break }
+    }
+  }
+
+  is_spelled_out
+}
+
 // Writes a reading with tone marks, as in "nǐ hǎo". The r of 儿 joins the syllable before it.
 pub fn with_marks(reading: [Syllable]) -> Text {
   var text = ""
