@@ -34,10 +34,7 @@ pub fn advance(
 
   var next = Map<Size, Size>()
   for used, initials in divisions {
-    // The r of 儿 can carry the tone of the syllable that runs into it, as in nar3.
-    is_joined =
-      syllable.is_suffix() and typed.get(used - 1) is some(last) and not last.ends_syllable
-    carried = if is_joined { previous } else { none }
+    carried = carried_tone(typed, used, previous, syllable)
     for end in used + 1..min(used + syllable.spelling.size, typed.size) + 1 {
       if not fits(typed[used..end], syllable, carried) { continue }
       total = if end - used == syllable.spelling.size { initials } else { initials + 1 }
@@ -70,9 +67,16 @@ pub fn fewest_initials(typed: [Letter], reading: [Syllable]) -> Int? {
   divisions.get(typed.size)
 }
 
+// The r of 儿 can carry the tone of the syllable that runs into it, as in nar3. Returns that tone,
+// for a syllable whose letters begin at `at`.
+pub fn carried_tone(typed: [Letter], at: Size, previous: Tone?, syllable: Syllable) -> Tone? {
+  is_joined = syllable.is_suffix() and typed.get(at - 1) is some(last) and not last.ends_syllable
+  if is_joined { previous } else { none }
+}
+
 // Whether these letters can stand for the syllable. An initial is a first letter, or zh, ch or sh.
 // A tone on them has to be the syllable's own, or else `carried`.
-fn fits(piece: [Letter], syllable: Syllable, carried: Tone?) -> Bool {
+pub fn fits(piece: [Letter], syllable: Syllable, carried: Tone?) -> Bool {
   require 1 <= piece.size <= syllable.spelling.size
   claim result == stands_for(piece, syllable, carried)
 

@@ -1,0 +1,87 @@
+// Finds the words that can stand at a place in a sentence, and the letters that each would take.
+import ./divisions
+import ./letters { Letter, Tone }
+import ./sentences { Sentence }
+import ./syllables { Syllable }
+import ./words { Entry }
+
+// Where a word can begin. All that it needs to know of the words before it is here.
+pub data Place {
+  at: Size,                  // How many letters they have used.
+  lends_tone: Bool = false,  // An r comes next, typed with the tone of their last syllable.
+}
+
+// Numbers the places from 0, in the order of the letters.
+pub fn Place.index(self) -> Size {
+  2 * @at + if @lends_tone { 1 } else { 0 }
+}
+
+pub fn place_count(sentence: Sentence) -> Size { 2 * (sentence.letters.size + 1) }
+
+fn place_after(typed: [Letter], at: Size, word: Entry) -> Place {
+  tone = word.reading[word.reading.size - 1].tone
+  Place { at, lends_tone: typed.get(at) is some(next) and next.ascii == 'r' and next.tone == tone }
+}
+
+// A word that takes the letters up to a place, with as few initials as it can.
+pub data Span {
+  word: Size,  // Its index among the words that were given.
+  to: Place,
+  initials: Size,
+}
+
+// A way to divide letters among a word's first syllables.
+data Cut { end: Size, initials: Size }
+
+pub fn starting_at(sentence: Sentence, learned: [Entry], from: Place) -> List<Span> {
+  typed = sentence.letters
+  first = typed.get(from.at) else return []
+  var found = List<Span>(), cuts = List<Cut>(), next = List<Cut>()
+  for word, entry in learned {
+    if entry.reading[0].spelling[0] != first.ascii { continue }
+
+    cuts.clear()
+    cuts.push(Cut { end: from.at, initials: 0 })
+    var previous = if from.lends_tone { first.tone } else { none }
+    for syllable in entry.reading {
+      advance(typed, cuts, previous, syllable, edit next)
+      swap(edit cuts, edit next)
+      previous = syllable.tone
+      if cuts.is_empty() { break }
+    }
+
+    for cut in cuts {
+      if sentence.punctuation[from.at..cut.end - 1].any(mark => mark is not none) { continue }
+      found.push(Span { word, to: place_after(typed, cut.end, entry), initials: cut.initials })
+    }
+  }
+
+  found
+}
+
+// Does what divisions.advance does, but into a list that's used again. This can run for each
+// syllable of every word at every letter, and a new Map each time would take most of a second.
+fn advance(
+  typed: [Letter],
+  cuts: [Cut],
+  previous: Tone?,
+  syllable: Syllable,
+  edit next: List<Cut>,
+) {
+  next.clear()
+  for cut in cuts {
+    carried = divisions.carried_tone(typed, cut.end, previous, syllable)
+    for size in 1..min(syllable.spelling.size, typed.size - cut.end) + 1 {
+      end = cut.end + size
+      if typed[end - 1].ascii != syllable.spelling[size - 1] { break }
+      if not divisions.fits(typed[cut.end..end], syllable, carried) { continue }
+      initials = if size == syllable.spelling.size { cut.initials } else { cut.initials + 1 }
+      next.push(Cut { end, initials })
+    }
+  }
+
+  if cuts.size > 1 {
+    next.sort_by(cut => (cut.end, cut.initials))
+    next.dedup_by(cut => cut.end)
+  }
+}
