@@ -16,6 +16,8 @@ pub fn Place.index(self) -> Size {
   2 * @at + if @lends_tone { 1 } else { 0 }
 }
 
+pub fn Place.of_index(index: Size) -> Place { Place { at: index / 2, lends_tone: index % 2 == 1 } }
+
 pub fn place_count(sentence: Sentence) -> Size { 2 * (sentence.letters.size + 1) }
 
 fn place_after(typed: [Letter], at: Size, word: Entry) -> Place {
@@ -57,6 +59,23 @@ pub fn starting_at(sentence: Sentence, learned: [Entry], from: Place) -> List<Sp
   }
 
   found
+}
+
+// Returns, by each place's index, the fewest initials with which words can lead there from the
+// start, or none if they can't.
+pub fn fewest_initials(sentence: Sentence, learned: [Entry]) -> List<Size?> {
+  var fewest: List<Size?> = List.filled(place_count(sentence), none)
+  fewest[0] = 0
+  for index in 0..fewest.size {
+    so_far = fewest[index] else continue
+    for span in starting_at(sentence, learned, Place.of_index(index)) {
+      edit known = fewest[span.to.index()]
+      if known is some(initials) and initials <= so_far + span.initials { continue }
+      known = so_far + span.initials
+    }
+  }
+
+  fewest
 }
 
 // Does what divisions.advance does, but into a list that's used again. This can run for each

@@ -42,3 +42,11 @@ test "a word takes just the letters that a lookup would give it" (word: Word, ta
     }
   }
 }
+
+test "each place is reached with as few initials as it can be" {
+  learned = entries_of(["哪,nǎ,1", "安,ān,1", "南,nán,1"])
+  fewest = fewest_initials(sentences.parse("nannr3"), learned)
+  reached = List.filled_by(6, at => fewest[Place { at }.index()] else -1)
+  expect reached == [0, 1, 0, 0, 1, -1]
+  expect fewest[Place { at: 4, lends_tone: true }.index()] == 1
+}
