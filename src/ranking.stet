@@ -1,0 +1,129 @@
+// Finds the best few of the phrases that fit a sentence. There can be far too many to list, so this
+// works back from the end, and keeps only the best few ways to finish from each place. A way that's
+// dropped there is never missed, since whatever words lead to it lead to enough better ones too.
+import ./sentences { Sentence }
+import ./spans { Place, Span }
+import ./syllables { Syllable }
+import ./words { Entry }
+
+// A way to finish the sentence from some place.
+data Way {
+  initials: Size = 0,
+  word_count: Size = 0,
+  step: Step? = none,  // The way from the end of the sentence has none.
+}
+
+// A way's first word, and the rank of its rest among the ways from where that word ends.
+data Step { span: Span, rank: Size }
+
+// `ending` numbers the way's characters and reading, whichever words make them.
+data Kept { way: Way, ending: Size }
+
+// Each character and syllable that has been put before an ending, and the ending that it makes.
+// Ending 0 is the empty one.
+type Endings { numbers: Map<(Char, Syllable, Size), Size> = Map() }
+
+// The ways that are kept from each place, by its index, best first.
+type Table { ways: List<List<Kept>> }
+
+// Returns the words of up to `count` phrases, best first. Of two words, the one that's earlier in
+// `learned` is the better. Only the places that `reached` has a number for are tried.
+pub fn best(
+  sentence: Sentence,
+  learned: [Entry],
+  reached: [Size?],
+  count: Size,
+) -> List<List<Span>> {
+  end = Place { at: sentence.letters.size }.index()
+  var table = Table { ways: List.filled(spans.place_count(sentence), List<Kept>()) }
+  var endings = Endings {}
+  table.ways[end] = [Kept { way: Way {}, ending: 0 }]
+  for index in reverse 0..end {
+    if reached[index] is none { continue }
+    first_words = spans.starting_at(sentence, learned, Place.of_index(index))
+    table.ways[index] = table.merge(first_words, learned, count, edit endings)
+  }
+
+  table.ways[0].map(kept => table.spans_of(kept.way))
+}
+
+// Returns the best ways that begin with one of these words. The ways for each word are already in
+// order, so the queue only needs the next of each.
+fn Table.merge(
+  self,
+  first_words: [Span],
+  learned: [Entry],
+  count: Size,
+  edit endings: Endings,
+) -> List<Kept> {
+  firsts = first_words.filter_map(span => @way_by(Step { span, rank: 0 }))
+  var queue = Heap.of(firsts, (a, b) => @is_better(a, b))
+  var kept = List<Kept>(), seen = Set<Size>()
+  while kept.size < count {
+    way = queue.pop((a, b) => @is_better(a, b)) else break
+    step = way.step else panic("a queued way has a first word")
+    ending = endings.with_word(learned[step.span.word], @rest(step).ending)
+    if not seen.has(ending) {
+      seen.add(ending)
+      kept.push(Kept { way, ending })
+    }
+
+    if @way_by(Step { ..step, rank: step.rank + 1 }) is some(next) {
+      queue.push(next, (a, b) => @is_better(a, b))
+    }
+  }
+
+  kept
+}
+
+// Returns none if there aren't that many ways to go on from the word.
+fn Table.way_by(self, step: Step) -> Way? {
+  rest = try @ways[step.span.to.index()].get(step.rank)
+  Way {
+    initials: step.span.initials + rest.way.initials,
+    word_count: rest.way.word_count + 1,
+    step,
+  }
+}
+
+fn Table.rest(self, step: Step) -> Kept { @ways[step.span.to.index()][step.rank] }
+
+fn Table.is_better(self, first: Way, second: Way) -> Bool {
+  if first.initials != second.initials { return first.initials < second.initials }
+  if first.word_count != second.word_count { return first.word_count < second.word_count }
+
+  // If all the words are the same, the first that takes more letters decides.
+  var takes_more: Bool? = none
+  var left = first.step, right = second.step
+  while left is some(one) and right is some(other) and one != other {
+    if one.span.word != other.span.word { return one.span.word < other.span.word }
+    if takes_more is none and one.span.to.at != other.span.to.at {
+      takes_more = one.span.to.at > other.span.to.at
+    }
+
+    left = @rest(one).way.step
+    right = @rest(other).way.step
+  }
+
+  takes_more == true
+}
+
+fn Table.spans_of(self, way: Way) -> List<Span> {
+  var found = List<Span>(), next = way.step
+  while next is some(step) {
+    found.push(step.span)
+    next = @rest(step).way.step
+  }
+
+  found
+}
+
+fn Endings.with_word(edit self, word: Entry, rest: Size) -> Size {
+  var ending = rest
+  for at, character in reverse word.characters {
+    unused = @numbers.size + 1
+    ending = @numbers.get_or_insert((character, word.reading[at], ending), unused)
+  }
+
+  ending
+}
