@@ -1,0 +1,251 @@
+import random
+import ./samples { entries_of }
+
+fn answer_for(rows: [Str], text: Str, lesson: Lesson = 1, limit: Limit = 10) -> Text {
+  sentence = sentences.parse(text)
+  match compose(learned_words(entries_of(rows), lesson), sentence, limit) {
+    :offered(phrases, has_more) => phrases.map(phrase => phrase.text(sentence)).join(" ")
+      + if has_more { " ..." } else { "" }
+    :stuck(at) => "stuck at {at}"
+  }
+}
+
+test "letters that are spelled out never stand for initials" {
+  rows = ["我,wǒ,1", "很,hěn,1", "吗,ma,1", "你,nǐ,1", "国,guó,1", "爱,ài,1", "忙,máng,2"]
+  expect answer_for(rows, "wohenmang") == "stuck at 5"
+  expect answer_for(rows, "wohenmang", 2) == "我很忙"
+  expect answer_for(rows, "wan") == "stuck at 0"
+  expect answer_for(rows, "w'a'n") == "我爱你"
+
+  // It's the whole text that counts, and not each clause.
+  expect answer_for(rows, "wan,w") == "我爱你，我"
+}
+
+test "a complete phrase rules out initials, even if the letters aren't spelled out" {
+  rows = ["哪儿,nǎr,1", "那,nà,1", "入,rù,1"]
+  expect answer_for(rows, "nar", limit: 1) == "哪儿"
+  expect answer_for(rows, "nar4") == "那入"
+}
+
+test "a break needn't end a word, but punctuation does" {
+  rows = ["西安,Xī'ān,1", "先,xiān,1"]
+  expect answer_for(rows, "xi an,xi'an!") == "西安，西安！"
+  expect answer_for(rows, "xi,an") == "stuck at 0"
+}
+
+test "a tone on the r of 儿 reaches the word before, but not across a break" {
+  rows = ["那,nà,1", "哪,nǎ,1", "儿,r,1"]
+  expect answer_for(rows, "nar3") == "哪儿"
+  expect answer_for(rows, each("na'r3", "na,r3", "nar2")) == "stuck at 2"
+  expect answer_for(rows, "narr3") == "stuck at 3"
+}
+
+test "there's more only if the limit cuts off a phrase that would be offered" {
+  rows = ["她,tā,2", "他,tā,1", "他他,tā tā,1"]
+  expect answer_for(rows, "tata", 2, 3) == "他他 他她 她他 ..."
+  expect answer_for(rows, "tata", 2, 4) == "他他 他她 她他 她她"
+}
+
+test "it's stuck after the longest beginning whose rest is spelled out, or else the longest" {
+  rows = ["我,wǒ,1", "吗,ma,1", "慢,màn,1"]
+  expect answer_for(rows, "womang") == "stuck at 2"
+  expect answer_for(rows, "womangx") == "stuck at 5"
+  expect answer_for(rows, "woma3") == "stuck at 2"
+  expect answer_for(rows, "wmax") == "stuck at 0"
+  expect answer_for(rows, "wo", 0) == "stuck at 0"
+}
+
+test "a phrase whose punctuation fits in two places is offered once" {
+  expect answer_for(["南,nán,1", "安,ān,1"], "nan,anan,n", limit: 1000)
+      .words()
+      .list()
+      .count(phrase => phrase.replace("，", "") == "南安安南南")
+    == 1
+}
+
+// The model lists every way that words can take the letters, and shares no code with the program.
+
+data Sound { spelling: Text, tone: Int }
+data Row { characters: Text, sounds: List<Sound>, lesson: Int }
+
+// A typed letter. What follows it is nothing, a tone digit, an apostrophe or a comma.
+data Key { letter: Text, after: Text }
+
+// `ranks` has each word's lesson and row, and `left` the number of letters that remain after it.
+data Way { initials: Int = 0, ranks: List<(Int, Int)> = [], left: List<Int> = [] }
+
+fn letters_of(keys: [Key]) -> Text { keys.map(key => key.letter).join("") }
+
+// Returns the end and the number of initials of each way that a word's sounds can begin at `at`.
+fn model_ends(keys: [Key], at: Int, tone_before: Int, sounds: [Sound]) -> List<(Int, Int)> {
+  sound = sounds.first() else return [(at, 0)]
+  var found = List<(Int, Int)>()
+  for end in at + 1..=keys.size {
+    piece = letters_of(keys[at..end])
+    is_initial = piece.size == 1 or piece == "zh"
+    if not sound.spelling.starts_with(piece) or not (is_initial or piece == sound.spelling) {
+      continue
+    }
+
+    if keys[at..end - 1].any(key => key.after != "") { continue }
+    if keys[end - 1].after == "," and sounds.size > 1 { continue }
+    if keys[end - 1].after.to_int() is some(tone) and tone != sound.tone {
+      if sound.spelling != "r" or tone != tone_before or keys[at - 1].after != "" { continue }
+    }
+
+    for (last, initials) in model_ends(keys, end, sound.tone, sounds[1..]) {
+      found.push((last, initials + if piece == sound.spelling { 0 } else { 1 }))
+    }
+  }
+
+  found
+}
+
+fn model_ways(
+  rows: [Row],
+  lesson: Int,
+  keys: [Key],
+  at: Int = 0,
+  tone_before: Int = 0,
+) -> List<Way> {
+  if at == keys.size { return [Way {}] }
+  var found = List<Way>()
+  for position, row in rows {
+    if row.lesson > lesson { continue }
+    for (end, initials) in model_ends(keys, at, tone_before, row.sounds) {
+      for rest in model_ways(rows, lesson, keys, end, row.sounds[row.sounds.size - 1].tone) {
+        found.push(Way {
+          initials: initials + rest.initials,
+          ranks: [(row.lesson, position)].list() + rest.ranks,
+          left: [keys.size - end].list() + rest.left,
+        })
+      }
+    }
+  }
+
+  found
+}
+
+const spellings_text: Str = embed "spellings.txt"
+
+const full_syllables: Set<Text> = Set.of(
+  spellings_text.words()
+    .filter(word => word is not "m" | "n" | "ng" | "hm" | "hng" | "r")
+    .map(word => Text(word))
+)
+
+fn model_is_spelled_out(keys: [Key]) -> Bool {
+  for end in 1..=keys.size {
+    if full_syllables.has(letters_of(keys[..end]))
+        and keys[..end - 1].all(key => key.after == "")
+        and model_is_spelled_out(keys[end..]) {
+      return true
+    }
+  }
+
+  keys.is_empty()
+}
+
+// Returns a line for each phrase, with no limit, or else one that says where it's stuck.
+fn model(rows: [Row], lesson: Int, keys: [Key]) -> List<Text> {
+  var ways = model_ways(rows, lesson, keys)
+  if model_is_spelled_out(keys) or ways.any(way => way.initials == 0) {
+    ways.retain(way => way.initials == 0)
+  }
+
+  if ways.is_empty() {
+    spelled = List
+      .filled_by(keys.size + 1, at => at)
+      .filter(at => model_ways(rows, lesson, keys[..at]).any(way => way.initials == 0))
+    at = spelled.filter(each => model_is_spelled_out(keys[each..])).max() else spelled.max() else 0
+    return ["stuck at {at}"]
+  }
+
+  var lines = Map<(Text, List<Sound>), Text>()
+  for way in ways.sorted_by(way => (way.initials, way.ranks.size, way.ranks, way.left)) {
+    used = way.ranks.map(rank => rows[rank.1])
+    var text = ""
+    for at, row in used {
+      text.add(
+        row.characters + if keys[keys.size - way.left[at] - 1].after == "," { "，" } else { "" }
+      )
+    }
+
+    same = (used.map(row => row.characters).join(""), used.flat_map(row => row.sounds))
+    latest = used.map(row => row.lesson).max() else 0
+    if not lines.has(same) { lines[same] = "{text} {way.ranks} {latest} {way.initials}" }
+  }
+
+  lines.values()
+}
+
+// A class has only three sounds, so that its words overlap and often make the same phrase.
+fn draw_class(edit rng: random.Rng) -> List<Row> {
+  families = ["a an n na nan", "e er r ru na", "a ha zha za r"]
+  spellings = families[rng.below(3)].words().list()
+  sounds = List.filled_by(3, _ => {
+    spelling = spellings[rng.below(spellings.size)]
+    Sound { spelling, tone: if spelling == "r" { 5 } else { 3 + rng.below(3) } }
+  })
+
+  List.filled_by(2 + rng.below(5), _ => {
+    size = [1, 1, 1, 2, 2, 3][rng.below(6)]
+    Row {
+      characters: List.filled_by(size, _ => ["一", "一", "好"][rng.below(3)]).join(""),
+      sounds: List.filled_by(size, _ => sounds[rng.below(3)]),
+      lesson: rng.below(4),
+    }
+  })
+}
+
+// Random letters would seldom fit, so these are listed words, typed more or less well.
+fn draw_keys(edit rng: random.Rng, rows: [Row]) -> List<Key> {
+  is_hasty = rng.below(2) == 0
+  var keys = List<Key>()
+  for _ in 0..=rng.below(4) {
+    for sound in rows[rng.below(rows.size)].sounds {
+      typed = sound.spelling.first_bytes(if is_hasty { 1 + rng.below(3) } else { 3 })
+      for letter in typed.chars { keys.push(Key { letter: "{letter}", after: "" }) }
+      endings = ["'", ",", "{sound.tone}", "{3 + rng.below(3)}"]
+      if endings.get(rng.below(10)) is some(ending) { keys[keys.size - 1].after = ending }
+    }
+  }
+
+  keys.first_items(7).list()
+}
+
+fn entries_in(rows: [Row]) -> List<Entry> {
+  lines = rows.map(row => {
+    pinyin = row.sounds.map(sound => "{sound.spelling}{sound.tone}").join(" ")
+    "{row.characters},{pinyin},{row.lesson}"
+  })
+
+  words.without_repeats(entries_of(lines.map(line => line[..])))
+}
+
+fn line_of(phrase: Phrase, sentence: Sentence) -> Text {
+  ranks = phrase.words.map(word => (word.entry.lesson, word.entry.position))
+  "{phrase.text(sentence)} {ranks} {phrase.lesson()} {phrase.initials}"
+}
+
+test "phrases agree with a model, at any limit" (seed: u64) {
+  set_time_limit(120s)
+  var rng = random.new(seed)
+  for _ in 0..20 {
+    rows = draw_class(edit rng)
+    keys = draw_keys(edit rng, rows)
+    lesson = 1 + rng.below(3)
+    expected = model(rows, lesson, keys)
+    learned = learned_words(entries_in(rows).reversed(), u32(lesson))
+    sentence = sentences.parse(keys.map(key => key.letter + key.after).join(""))
+    for limit in [1, 2, 5, 1000] {
+      match compose(learned, sentence, limit) {
+        :stuck(at) => expect expected == ["stuck at {at}"]
+        :offered(phrases, has_more) => {
+          expect phrases.map(phrase => line_of(phrase, sentence)) == expected.first_items(limit)
+          expect has_more == (expected.size > limit)
+        }
+      }
+    }
+  }
+}
