@@ -8,10 +8,12 @@ import ./dictionary
 import ./divisions { divides }
 import ./encoder
 import ./layout
-import ./letters { Letter }
+import ./letters { Letter, NotPinyin }
 import ./offers
+import ./phrases { Limit }
 import ./readings { is_read_as }
 import ./report
+import ./sentences { StrayPunctuation }
 import ./word_list
 import ./words { Entry, Lesson }
 
@@ -19,6 +21,7 @@ import ./words { Entry, Lesson }
 type Command =
   | build(lists: Lists, Build)  // make a dictionary from CSV or TSV word lists
   | lookup(dictionary: cli.File, pinyin: Text, Lookup)  // offer words for pinyin, best first
+  | phrase(dictionary: cli.File, pinyin: Text, Compose)  // put learned words together, best first
   | readings(dictionary: cli.File, character: Text, Lookup)  // list a character's readings
 
 type Lists = List<cli.File> where it.size > 0
@@ -31,9 +34,15 @@ data Lookup {
   lesson: Lesson,  // the lesson that the class has reached
 }
 
+data Compose {
+  lesson: Lesson,     // the lesson that the class has reached
+  limit: Limit = 10,  // show the best N phrases
+}
+
 Command is cli.Cli
 Build is cli.Cli { out as "-o --out" }
 Lookup is cli.Cli { lesson as "-l --lesson" }
+Compose is cli.Cli { lesson as "-l --lesson" }
 
 type Failure { message: Text }
 
@@ -159,6 +168,30 @@ fn lookup(source: cli.File, pinyin: Str, lesson: Lesson) -> u8 {
   0
 }
 
+fn phrase(source: cli.File, pinyin: Str, lesson: Lesson, limit: Limit) -> u8 {
+  sentence = sentences.parse(pinyin) catch e {
+    reason = match e {
+      NotPinyin(mistake) => mistake.message
+      StrayPunctuation(_) => "has punctuation that doesn't follow a word"
+    }
+
+    fail Failure { message: "\"{pinyin}\" {reason}" }
+  }
+
+  file = io.read(source.path())
+  entries = dictionary.open(file).entries() catch e { fail unreadable(source, e) }
+  match phrases.compose(phrases.learned_words(entries, lesson), sentence, limit) {
+    :stuck(at) => {
+      rest = sentence.letters[at..].map(letter => "{Char(letter.ascii)}").join("")
+      stop(exit_not_found, "no phrase up to lesson {lesson} fits: stuck at \"{rest}\"")
+    }
+    :offered(ranked, has_more) => {
+      print(report.of_phrases(ranked, sentence))
+      if has_more { stop(0, "more phrases fit than the {limit} shown") } else { 0 }
+    }
+  }
+}
+
 fn list_readings(source: cli.File, text: Str, lesson: Lesson) -> u8 {
   // What's printed is the whole answer, for this character and this lesson.
   claim never uses Stdout except [print]
@@ -208,6 +241,7 @@ fn run(command: Command) -> u8 {
   match command {
     :build(lists, options) => build(lists, options.out)
     :lookup(source, pinyin, options) => lookup(source, pinyin, options.lesson)
+    :phrase(source, pinyin, options) => phrase(source, pinyin, options.lesson, options.limit)
     :readings(source, character, options) => list_readings(source, character, options.lesson)
   }
 }

@@ -147,6 +147,134 @@ test "a row that gives two tones, or gives the r of 儿 its own, is a mistake" w
   })
 }
 
+const sentence_words = """
+  word,pinyin,lesson
+  十,shí,2
+  我,wǒ,1
+  你,nǐ,1
+  好,hǎo,1
+  是,shì,1
+  吗,ma,1
+  很,hěn,2
+  她,tā,2
+  他,tā,2
+  中国,Zhōngguó,2
+  国,guó,2
+  人,rén,2
+  学生,xuésheng,3
+  在,zài,3
+  那儿,nàr,3
+  哪儿,nǎr,3
+  西安,Xī'ān,3
+  先,xiān,2
+  去,qù,3
+  中国人,Zhōngguórén,4
+  忙,máng,5
+  """
+
+fn with_sentence_class(scene: fn()) {
+  scenarios.run(main, autostart: false, files: [("words.csv", sentence_words.bytes)], () => {
+    expect run_command("build words.csv --out class.dict")
+      == printed("wrote 21 words in 852 bytes\n")
+    scene()
+  })
+}
+
+fn stuck(lesson: Int, rest: Str) -> CommandResult {
+  stderr = "pinyin: no phrase up to lesson {lesson} fits: stuck at \"{rest}\"\n"
+  CommandResult { exit_code: 1, stderr }
+}
+
+test "learned words are put together into phrases, best first" with scenarios {
+  with_sentence_class(() => {
+    expect run_command(`phrase class.dict "ta shi zhong guo ren" --lesson 4`) == printed(
+      "1  她是中国人  tā shì zhōng guó rén  lesson 4  complete\n"
+        + "2  她十中国人  tā shí zhōng guó rén  lesson 4  complete\n"
+        + "3  他是中国人  tā shì zhōng guó rén  lesson 4  complete\n"
+        + "4  他十中国人  tā shí zhōng guó rén  lesson 4  complete\n"
+    )
+    expect run_command("phrase class.dict zhongguoren -l 3")
+      == printed("1  中国人  zhōng guó rén  lesson 2  complete\n")
+    expect run_command(`phrase class.dict "Nǐ hǎo, ni zai nar3?" --lesson 3`)
+      == printed("1  你好，你在哪儿？  nǐ hǎo nǐ zài nǎr  lesson 3  complete\n")
+    expect run_command(`phrase class.dict "woxianquxi'an" --lesson 3`) == printed(
+      "1  我先去西安    wǒ xiān qù xī ān   lesson 3  complete\n"
+        + "2  我西安去西安  wǒ xī ān qù xī ān  lesson 3  complete\n"
+    )
+  })
+}
+
+test "a limit that cuts off phrases says so, and is 10 unless it's given" with scenarios {
+  with_sentence_class(() => {
+    expect run_command("phrase class.dict wshxs --lesson 3 --limit 3") == CommandResult {
+      stdout: "1  我是学生  wǒ shì xué sheng  lesson 3  initials\n"
+        + "2  我十学生  wǒ shí xué sheng  lesson 3  initials\n"
+        + "3  我是先是  wǒ shì xiān shì   lesson 2  initials\n",
+      stderr: "pinyin: more phrases fit than the 3 shown\n",
+    }
+
+    for (option, count) in [
+      ("", 10),
+      ("--limit 15", 15),
+      ("--limit 16", 16),
+      ("--limit 1000", 16),
+    ] {
+      answer = run_command("phrase class.dict tatatata -l 2 {option}")
+      expect answer.exit_code == 0 and answer.stdout.lines().size == count
+      expect answer.stderr.is_empty() == (count == 16)
+    }
+  })
+}
+
+test "with no phrase to offer, the student is shown where to look" with scenarios {
+  with_sentence_class(() => {
+    expect run_command("phrase class.dict wohenmang --lesson 4") == stuck(4, "mang")
+    expect run_command(`phrase class.dict "wo zai zhong,guo" --lesson 3`) == stuck(3, "zhongguo")
+    expect run_command(`phrase class.dict "Tā shì NǙ'ér2, ma?" -l 3`) == stuck(3, "nverma")
+    expect run_command("phrase class.dict nihao -l 0") == stuck(0, "nihao")
+  })
+}
+
+test "a phrase needs pinyin, a lesson, a limit in range and a sound dictionary" with scenarios {
+  with_sentence_class(() => {
+    expect run_command("phrase class.dict nihao,,ni --lesson 1")
+      == refused("\"nihao,,ni\" has punctuation that doesn't follow a word")
+    expect run_command("phrase class.dict mǎ4 -l 1")
+      == refused("\"mǎ4\" has two tones on one syllable")
+    for options in ["", "-l 1 --limit 0", "-l 1 --limit 1001"] {
+      expect run_command("phrase class.dict nihao {options}").exit_code == 2
+    }
+
+    expect run_command("phrase words.csv ma -l 1") == refused("words.csv isn't a pinyin dictionary")
+    file = read_file_bytes("class.dict") else panic("it was built")
+    write_file("cut.dict", file[..file.size - 1])
+    expect run_command("phrase cut.dict ma -l 1") == refused("cut.dict is damaged: build it again")
+  })
+}
+
+test "a lookup still offers only single words, and refuses punctuation and a limit" with scenarios {
+  with_sentence_class(() => {
+    expect run_command("lookup class.dict nihao -l 5").exit_code == 1
+    expect run_command("lookup class.dict ni? -l 5").exit_code == 2
+    expect run_command("lookup class.dict ni -l 5 --limit 1").exit_code == 2
+  })
+}
+
+test "the words of a later lesson change nothing that a phrase prints" with scenarios {
+  with_sentence_class(() => {
+    // These come first in the lists, repeat learned words, and spell what the learned ones can't.
+    write_file(
+      "later.csv",
+      "word,pinyin,lesson\n他,tā,9\n你好,nǐ hǎo,9\n儿,r,9\n嗯,n,9\n很忙,hěn máng,9\n中,zhōng,9\n",
+    )
+    expect run_command("build later.csv words.csv -o later.dict").exit_code == 0
+    for typed in ["ta", "nihao", "nihaor", "n", "wohenmang", "zhong,guo", "nihao --limit 1"] {
+      expect run_command("phrase later.dict {typed} -l 4")
+        == run_command("phrase class.dict {typed} -l 4")
+    }
+  })
+}
+
 // Builds class.dict again from a list that has these mistakes, which has to leave it as it was.
 fn expect_mistakes(list: Str, mistakes: [Str]) {
   before = read_file_bytes("class.dict")
@@ -348,6 +476,7 @@ table Concurrent | arguments: Str {
   build_first    | "build one.csv -o class.dict"
   build_second   | "build two.tsv -o class.dict"
   lookup         | "lookup class.dict ma -l 3"
+  phrase         | "phrase class.dict mahao -l 3"
 }
 
 test "two commands at once act as if one ran after the other" (

@@ -1,7 +1,9 @@
 // Lays out answers for the terminal.
 import unicode
 import ./offers { Offer }
+import ./phrases { Phrase }
 import ./readings { Use }
+import ./sentences { Sentence }
 import ./syllables { Syllable }
 import ./words { Lesson }
 
@@ -30,6 +32,21 @@ pub fn of_offers(ranked: [Offer]) -> Text {
       syllables.with_marks(offer.entry.reading),
       "lesson {offer.entry.lesson}",
       if offer.initials == 0 { "complete" } else { "initials" },
+    ])
+  }
+
+  unicode.format_table(rows, [:right])
+}
+
+pub fn of_phrases(ranked: [Phrase], sentence: Sentence) -> Text {
+  var rows = List<List<Text>>()
+  for index, phrase in ranked {
+    rows.push([
+      "{index + 1}",
+      phrase.text(sentence),
+      syllables.with_marks(phrase.reading()),
+      "lesson {phrase.lesson()}",
+      if phrase.initials == 0 { "complete" } else { "initials" },
     ])
   }
 
