@@ -26,17 +26,17 @@ pub fn learned_words(entries: [Entry], lesson: Lesson) -> List<Entry> {
 }
 
 pub fn compose(learned: [Entry], sentence: Sentence, limit: Limit) -> Answer {
-  reached = spans.fewest_initials(sentence, learned)
+  is_in_full = spans.spelled_in_full(sentence, learned)
   is_spelled_out = syllables.spelled_out_from(sentence.letters)
-  fewest = reached[Place { at: sentence.letters.size }.index()]
-  if fewest is none or (fewest != 0 and is_spelled_out[0]) {
-    return :stuck(stuck_at(reached, is_spelled_out))
-  }
+  has_complete = is_in_full[Place { at: sentence.letters.size }.index()]
+  if is_spelled_out[0] and not has_complete { return :stuck(stuck_at(is_in_full, is_spelled_out)) }
 
   // One more than the limit shows whether it cuts any off.
-  var phrases =
-    ranking.best(sentence, learned, reached, limit + 1).map(found => phrase_of(found, learned))
-  if fewest == 0 { phrases.retain(phrase => phrase.initials == 0) }
+  best = ranking.best(sentence, learned, limit + 1, index => is_in_full[index] or not has_complete)
+  if best.is_empty() { return :stuck(stuck_at(is_in_full, is_spelled_out)) }
+
+  var phrases = best.map(found => phrase_of(found, learned))
+  if has_complete { phrases.retain(phrase => phrase.initials == 0) }
   has_more = phrases.size > limit
   phrases.truncate(limit)
   :offered(phrases, has_more)
@@ -51,16 +51,16 @@ fn phrase_of(found: [Span], learned: [Entry]) -> Phrase {
 
 // Returns the longest beginning that's spelled in full and whose rest is spelled out, or else
 // simply the longest.
-fn stuck_at(reached: [Size?], is_spelled_out: [Bool]) -> Size {
+fn stuck_at(is_in_full: [Bool], is_spelled_out: [Bool]) -> Size {
   var longest: Size? = none
-  for index, initials in reverse reached {
-    if initials != 0 { continue }
+  for index in reverse 0..is_in_full.size {
+    if not is_in_full[index] { continue }
     at = Place.of_index(index).at
     if is_spelled_out[at] { return at }
     if longest is none { longest = at }
   }
 
-  longest else panic("the start is always reached")
+  longest else panic("the empty beginning is spelled in full")
 }
 
 // The characters, with the sentence's punctuation among them.

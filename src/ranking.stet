@@ -27,19 +27,19 @@ type Endings { numbers: Map<(Char, Syllable, Size), Size> = Map() }
 type Table { ways: List<List<Kept>> }
 
 // Returns the words of up to `count` phrases, best first. Of two words, the one that's earlier in
-// `learned` is the better. Only the places that `reached` has a number for are tried.
+// `learned` is the better. A word may begin at the places whose index `can_begin` allows.
 pub fn best(
   sentence: Sentence,
   learned: [Entry],
-  reached: [Size?],
   count: Size,
+  can_begin: fn(Size) -> Bool,
 ) -> List<List<Span>> {
   end = Place { at: sentence.letters.size }.index()
   var table = Table { ways: List.filled(spans.place_count(sentence), List<Kept>()) }
   var endings = Endings {}
   table.ways[end] = [Kept { way: Way {}, ending: 0 }]
   for index in reverse 0..end {
-    if reached[index] is none { continue }
+    if not can_begin(index) { continue }
     first_words = spans.starting_at(sentence, learned, Place.of_index(index))
     table.ways[index] = table.merge(first_words, learned, count, edit endings)
   }

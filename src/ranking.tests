@@ -4,7 +4,7 @@ import ./samples { entries_of }
 fn ranked(rows: [Str], text: Str, count: Size = 10) -> List<Text> {
   learned = entries_of(rows)
   sentence = sentences.parse(text)
-  best(sentence, learned, spans.fewest_initials(sentence, learned), count)
+  best(sentence, learned, count, _ => true)
     .map(phrase => phrase.map(span => learned[span.word].word()).join("."))
 }
 

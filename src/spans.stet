@@ -61,21 +61,18 @@ pub fn starting_at(sentence: Sentence, learned: [Entry], from: Place) -> List<Sp
   found
 }
 
-// Returns, by each place's index, the fewest initials with which words can lead there from the
-// start, or none if they can't.
-pub fn fewest_initials(sentence: Sentence, learned: [Entry]) -> List<Size?> {
-  var fewest: List<Size?> = List.filled(place_count(sentence), none)
-  fewest[0] = 0
-  for index in 0..fewest.size {
-    so_far = fewest[index] else continue
+// Says, by each place's index, whether words can spell all the letters before it in full.
+pub fn spelled_in_full(sentence: Sentence, learned: [Entry]) -> List<Bool> {
+  var is_reached = List.filled(place_count(sentence), false)
+  is_reached[0] = true
+  for index in 0..is_reached.size {
+    if not is_reached[index] { continue }
     for span in starting_at(sentence, learned, Place.of_index(index)) {
-      edit known = fewest[span.to.index()]
-      if known is some(initials) and initials <= so_far + span.initials { continue }
-      known = so_far + span.initials
+      if span.initials == 0 { is_reached[span.to.index()] = true }
     }
   }
 
-  fewest
+  is_reached
 }
 
 // Does what divisions.advance does, but into a list that's used again. This can run for each

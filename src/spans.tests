@@ -43,10 +43,10 @@ test "a word takes just the letters that a lookup would give it" (word: Word, ta
   }
 }
 
-test "each place is reached with as few initials as it can be" {
+test "a place is spelled in full only if words lead to it with no initials" {
   learned = entries_of(["哪,nǎ,1", "安,ān,1", "南,nán,1"])
-  fewest = fewest_initials(sentences.parse("nannr3"), learned)
-  reached = List.filled_by(6, at => fewest[Place { at }.index()] else -1)
-  expect reached == [0, 1, 0, 0, 1, -1]
-  expect fewest[Place { at: 4, lends_tone: true }.index()] == 1
+  is_reached = spelled_in_full(sentences.parse("nannar3"), learned)
+  places = List.filled_by(is_reached.size, index => Place.of_index(index))
+  expect places.filter(place => is_reached[place.index()])
+    == [Place { at: 0 }, Place { at: 2 }, Place { at: 3 }, Place { at: 5, lends_tone: true }]
 }
