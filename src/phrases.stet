@@ -1,6 +1,7 @@
 // Decides which phrases to offer for a sentence, or where the student is stuck.
 import ./ranking
 import ./sentences { Sentence }
+import ./shortlist
 import ./spans { Place, Span }
 import ./syllables { Syllable }
 import ./words { Entry, Lesson }
@@ -26,16 +27,17 @@ pub fn learned_words(entries: [Entry], lesson: Lesson) -> List<Entry> {
 }
 
 pub fn compose(learned: [Entry], sentence: Sentence, limit: Limit) -> Answer {
-  is_in_full = spans.spelled_in_full(sentence, learned)
+  count = limit + 1  // One more than the limit shows whether it cuts any off.
+  candidates = shortlist.of(learned, sentence.letters, count)
+  is_in_full = spans.spelled_in_full(sentence, candidates)
   is_spelled_out = syllables.spelled_out_from(sentence.letters)
   has_complete = is_in_full[Place { at: sentence.letters.size }.index()]
   if is_spelled_out[0] and not has_complete { return :stuck(stuck_at(is_in_full, is_spelled_out)) }
 
-  // One more than the limit shows whether it cuts any off.
-  best = ranking.best(sentence, learned, limit + 1, index => is_in_full[index] or not has_complete)
+  best = ranking.best(sentence, candidates, count, index => is_in_full[index] or not has_complete)
   if best.is_empty() { return :stuck(stuck_at(is_in_full, is_spelled_out)) }
 
-  var phrases = best.map(found => phrase_of(found, learned))
+  var phrases = best.map(found => phrase_of(found, candidates))
   if has_complete { phrases.retain(phrase => phrase.initials == 0) }
   has_more = phrases.size > limit
   phrases.truncate(limit)

@@ -76,7 +76,7 @@ pub fn spelled_in_full(sentence: Sentence, learned: [Entry]) -> List<Bool> {
 }
 
 // Does what divisions.advance does, but into a list that's used again. This can run for each
-// syllable of every word at every letter, and a new Map each time would take most of a second.
+// syllable of every word at every letter, and a new Map each time takes twice as long.
 fn advance(
   typed: [Letter],
   cuts: [Cut],
