@@ -24,6 +24,8 @@ expect_lines 9
 echo '1  中国学生  zhōng guó xué shēng  lesson 21  complete' | diff - out
 "$PROGRAM" readings many.dict 好 -l 40 > out
 expect_lines 1
+"$PROGRAM" phrase many.dict mmmmmmmm -l 40 --limit 1000 > out
+expect_lines 1000
 
 # The same words between tabs, with a stray quote in every row.
 awk -F, '{ print $1 "\t" $2 "\t5\" tall\t" $3 }' many.csv > many.tsv
@@ -37,4 +39,6 @@ printf 'word,pinyin,lesson\n%s,%s,1\n' "$(repeat 南安南)" "$(repeat nan2an1na
 "$PROGRAM" lookup long.dict "$(repeat nanan)" -l 1 > out
 expect_lines 1
 "$PROGRAM" readings long.dict 南 -l 1 > out
+expect_lines 1
+"$PROGRAM" phrase long.dict "$(repeat nanannan)" -l 1 > out
 expect_lines 1
