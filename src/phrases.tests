@@ -56,11 +56,8 @@ test "it's stuck after the longest beginning whose rest is spelled out, or else 
 }
 
 test "a phrase whose punctuation fits in two places is offered once" {
-  expect answer_for(["南,nán,1", "安,ān,1"], "nan,anan,n", limit: 1000)
-      .words()
-      .list()
-      .count(phrase => phrase.replace("，", "") == "南安安南南")
-    == 1
+  offered = answer_for(["南,nán,1", "安,ān,1"], "nan,anan,n", limit: 1000).words().list()
+  expect offered.filter(phrase => phrase.replace("，", "") == "南安安南南") == ["南，安安南，南"]
 }
 
 // The model lists every way that words can take the letters, and shares no code with the program.

@@ -50,3 +50,7 @@ test "a place is spelled in full only if words lead to it with no initials" {
   expect places.filter(place => is_reached[place.index()])
     == [Place { at: 0 }, Place { at: 2 }, Place { at: 3 }, Place { at: 5, lends_tone: true }]
 }
+
+test "a word that can take the same letters in two ways counts the fewer initials" {
+  expect shown(["安那南,ān nà nán,1"], "annan", Place { at: 0 }) == ["安那南 3 3", "安那南 5 1"]
+}
