@@ -109,7 +109,7 @@ spec fn tone_before_last(reading: [Syllable]) -> Tone? {
   if reading.size < 2 { none } else { reading[reading.size - 2].tone }
 }
 
-spec fn can_take(
+pub spec fn can_take(
   typed: [Letter],
   from: Int,
   end: Int,
@@ -132,7 +132,7 @@ spec fn is_joined_r(typed: [Letter], at: Int, syllable: Syllable) -> Bool {
     and not typed[at - 1].ends_syllable
 }
 
-spec fn cost(size: Int, syllable: Syllable) -> Int {
+pub spec fn cost(size: Int, syllable: Syllable) -> Int {
   if size == syllable.spelling.size { 0 } else { 1 }
 }
 

@@ -1,5 +1,5 @@
 // Finds the words that can stand at a place in a sentence, and the letters that each would take.
-import ./divisions
+import ./divisions { can_take, cost, divides }
 import ./letters { Letter, Tone }
 import ./sentences { Sentence }
 import ./syllables { Syllable }
@@ -36,23 +36,35 @@ pub data Span {
 data Cut { end: Size, initials: Size }
 
 pub fn starting_at(sentence: Sentence, learned: [Entry], from: Place) -> List<Span> {
+  claim every span in result { is_span(sentence.letters, learned, from, span) }
+
   typed = sentence.letters
   first = typed.get(from.at) else return []
   var found = List<Span>(), cuts = List<Cut>(), next = List<Cut>()
   for word, entry in learned {
+    invariant every span in found { is_span(typed, learned, from, span) }
+
     if entry.reading[0].spelling[0] != first.ascii { continue }
 
     cuts.clear()
     cuts.push(Cut { end: from.at, initials: 0 })
     var previous = if from.lends_tone { first.tone } else { none }
-    for syllable in entry.reading {
+    for at, syllable in entry.reading {
+      invariant previous == tone_after(typed, from, entry.reading[..at])
+      invariant every cut in cuts {
+        takes(typed, from, cut.end, entry.reading[..at], cut.initials)
+      }
+
       advance(typed, cuts, previous, syllable, edit next)
       swap(edit cuts, edit next)
       previous = syllable.tone
       if cuts.is_empty() { break }
     }
 
+    prove every cut in cuts { takes(typed, from, cut.end, entry.reading, cut.initials) }
     for cut in cuts {
+      invariant every span in found { is_span(typed, learned, from, span) }
+
       if sentence.punctuation[from.at..cut.end - 1].any(mark => mark is not none) { continue }
       found.push(Span { word, to: place_after(typed, cut.end, entry), initials: cut.initials })
     }
@@ -84,6 +96,13 @@ fn advance(
   syllable: Syllable,
   edit next: List<Cut>,
 ) {
+  claim every longer in next {
+    any cut in cuts {
+      can_take(typed, cut.end, longer.end, previous, syllable)
+        and longer.initials == cut.initials + cost(longer.end - cut.end, syllable)
+    }
+  }
+
   next.clear()
   for cut in cuts {
     carried = divisions.carried_tone(typed, cut.end, previous, syllable)
@@ -100,4 +119,59 @@ fn advance(
     next.sort_by(cut => (cut.end, cut.initials))
     next.dedup_by(cut => cut.end)
   }
+}
+
+// What a span is, for the claims.
+
+pub spec fn is_span(typed: [Letter], learned: [Entry], from: Place, span: Span) -> Bool {
+  learned.get(span.word) is some(entry)
+    and takes(typed, from, span.to.at, entry.reading, span.initials)
+    and can_follow(typed, entry.reading, span.to)
+}
+
+// Whether the tone that a place lends, if any, is that of the reading's last syllable.
+pub spec fn can_follow(typed: [Letter], reading: [Syllable], place: Place) -> Bool {
+  not place.lends_tone or typed.get(place.at) is some(next) and next.tone == reading.last()?.tone
+}
+
+// This is `divides`, for the letters from a place on.
+spec fn takes(typed: [Letter], from: Place, end: Int, reading: [Syllable], initials: Int) -> Bool {
+  last = reading.last() else return end == from.at and initials == 0
+  earlier = reading[..reading.size - 1]
+  any cut in 0..end {
+    can_take(typed, cut, end, tone_after(typed, from, earlier), last)
+      and takes(typed, from, cut, earlier, initials - cost(end - cut, last))
+  }
+}
+
+spec fn tone_after(typed: [Letter], from: Place, reading: [Syllable]) -> Tone? {
+  if reading.last() is some(last) { return last.tone }
+  if from.lends_tone and typed.get(from.at) is some(first) { first.tone } else { none }
+}
+
+// Words that take letters one after another divide them as one long word would.
+pub proof fn joins_up(
+  typed: [Letter],
+  before: [Syllable],
+  so_far: Int,
+  from: Place,
+  end: Int,
+  reading: [Syllable],
+  initials: Int,
+) {
+  require divides(typed, from.at, before, so_far), can_follow(typed, before, from)
+  require takes(typed, from, end, reading, initials)
+  decreases reading.size
+  claim divides(typed, end, before + reading, so_far + initials)
+
+  last = reading.last() else return
+  earlier = reading[..reading.size - 1]
+  cut = range_list(0, end).first_where(cut => {
+    can_take(typed, cut, end, tone_after(typed, from, earlier), last)
+      and takes(typed, from, cut, earlier, initials - cost(end - cut, last))
+  }) else never
+
+  joins_up(typed, before, so_far, from, cut, earlier, initials - cost(end - cut, last))
+  prove (before + reading)[..before.size + reading.size - 1] == before + earlier
+  prove can_take(typed, cut, end, (before + earlier).last()?.tone, last)
 }
