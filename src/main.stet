@@ -169,6 +169,30 @@ fn lookup(source: cli.File, pinyin: Str, lesson: Lesson) -> u8 {
 }
 
 fn phrase(source: cli.File, pinyin: Str, lesson: Lesson, limit: Limit) -> u8 {
+  // Only the words up to this lesson are put together.
+  claim before phrases.compose(learned, typed, asked) {
+    any io.read(path, _) returned contents {
+      path == source.path()
+        and learned == phrases.learned_words(dictionary.open(contents).entries(), lesson)
+        and typed == sentences.parse(pinyin)
+        and asked == limit
+    }
+  }
+
+  // What's printed is the whole answer.
+  claim never uses Stdout except [print]
+  claim before print(text) {
+    any phrases.compose(_, typed, _) returned answer {
+      any report.of_phrases(shown, punctuated) returned table {
+        text == table and punctuated == typed and answer is :offered(ranked, _) and shown == ranked
+      }
+    }
+  }
+
+  claim if succeeds {
+    any phrases.compose returned answer { answer is :stuck(_) or print returned _ }
+  }
+
   sentence = sentences.parse(pinyin) catch e {
     reason = match e {
       NotPinyin(mistake) => mistake.message

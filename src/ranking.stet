@@ -1,8 +1,9 @@
 // Finds the best few of the phrases that fit a sentence. There can be far too many to list, so this
 // works back from the end, and keeps only the best few ways to finish from each place. A way that's
 // dropped there is never missed, since whatever words lead to it lead to enough better ones too.
+import ./letters { Letter }
 import ./sentences { Sentence }
-import ./spans { Place, Span }
+import ./spans { Place, Span, is_span }
 import ./syllables { Syllable }
 import ./words { Entry }
 
@@ -34,11 +35,17 @@ pub fn best(
   count: Size,
   can_begin: fn(Size) -> Bool,
 ) -> List<List<Span>> {
+  claim every path in result {
+    leads_to(sentence.letters, learned, path, sentence.letters.size)
+  }
+
   end = Place { at: sentence.letters.size }.index()
   var table = Table { ways: List.filled(spans.place_count(sentence), List<Kept>()) }
   var endings = Endings {}
   table.ways[end] = [Kept { way: Way {}, ending: 0 }]
   for index in reverse 0..end {
+    invariant table.is_sound(sentence.letters, learned)
+
     if not can_begin(index) { continue }
     first_words = spans.starting_at(sentence, learned, Place.of_index(index))
     table.ways[index] = table.merge(first_words, learned, count, edit endings)
@@ -56,10 +63,15 @@ fn Table.merge(
   count: Size,
   edit endings: Endings,
 ) -> List<Kept> {
+  claim every each in result { begins_with_one_of(each.way, first_words) }
+
   firsts = first_words.filter_map(span => @way_by(Step { span, rank: 0 }))
   var queue = Heap.of(firsts, (a, b) => @is_better(a, b))
   var kept = List<Kept>(), seen = Set<Size>()
   while kept.size < count {
+    invariant every each in queue.items() { begins_with_one_of(each, first_words) }
+    invariant every each in kept { begins_with_one_of(each.way, first_words) }
+
     way = queue.pop((a, b) => @is_better(a, b)) else break
     step = way.step else panic("a queued way has a first word")
     ending = endings.with_word(learned[step.span.word], @rest(step).ending)
@@ -109,8 +121,21 @@ fn Table.is_better(self, first: Way, second: Way) -> Bool {
 }
 
 fn Table.spans_of(self, way: Way) -> List<Span> {
+  claim every typed: List<Letter>, learned: List<Entry> {
+    if @is_sound(typed, learned) and goes_on(typed, learned, Place { at: 0 }, way.step) {
+      leads_to(typed, learned, result, typed.size)
+    }
+  }
+
   var found = List<Span>(), next = way.step
   while next is some(step) {
+    invariant every typed: List<Letter>, learned: List<Entry> {
+      if @is_sound(typed, learned) and goes_on(typed, learned, Place { at: 0 }, way.step) {
+        leads_to(typed, learned, found, place_after(found).at)
+          and goes_on(typed, learned, place_after(found), next)
+      }
+    }
+
     found.push(step.span)
     next = @rest(step).way.step
   }
@@ -126,4 +151,33 @@ fn Endings.with_word(edit self, word: Entry, rest: Size) -> Size {
   }
 
   ending
+}
+
+// What a way is, for the claims.
+
+// Whether the spans follow one another from the start, and take the first `end` letters.
+pub spec fn leads_to(typed: [Letter], learned: [Entry], path: [Span], end: Int) -> Bool {
+  last = path.last() else return end == 0
+  earlier = path[..path.size - 1]
+  last.to.at == end
+    and is_span(typed, learned, place_after(earlier), last)
+    and leads_to(typed, learned, earlier, place_after(earlier).at)
+}
+
+pub spec fn place_after(path: [Span]) -> Place { path.last()?.to else Place { at: 0 } }
+
+spec fn Table.is_sound(self, typed: [Letter], learned: [Entry]) -> Bool {
+  every index, ways in @ways {
+    every kept in ways {
+      goes_on(typed, learned, Place.of_index(index), kept.way.step)
+    }
+  }
+}
+
+spec fn goes_on(typed: [Letter], learned: [Entry], from: Place, next: Step?) -> Bool {
+  if next is some(step) { is_span(typed, learned, from, step.span) } else { from.at == typed.size }
+}
+
+spec fn begins_with_one_of(way: Way, first_words: [Span]) -> Bool {
+  way.step is some(step) and first_words.has(step.span)
 }

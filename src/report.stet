@@ -39,6 +39,18 @@ pub fn of_offers(ranked: [Offer]) -> Text {
 }
 
 pub fn of_phrases(ranked: [Phrase], sentence: Sentence) -> Text {
+  // Each phrase has a row, in the same order, and the ranks count up from 1.
+  claim any unicode.format_table(rows, _) returned table {
+    result == table and rows.size == ranked.size and every index, row in rows {
+      row.size == 5
+        and row[0].to_int() == index + 1
+        and row[1] == ranked[index].text(sentence)
+        and row[2] == syllables.with_marks(ranked[index].reading())
+        and row[3] == "lesson {ranked[index].lesson()}"
+        and row[4] == if ranked[index].initials == 0 { "complete" } else { "initials" }
+    }
+  }
+
   var rows = List<List<Text>>()
   for index, phrase in ranked {
     rows.push([

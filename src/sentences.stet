@@ -11,12 +11,20 @@ pub data Sentence {
 pub data StrayPunctuation {}
 
 pub fn parse(text: Str) -> Sentence {
+  // The letters, breaks and tones are those that a lookup would read.
+  claim if succeeds {
+    result.letters == letters.parse(with_breaks(unicode.nfkd(text).char_list()))
+  }
+
   symbols = unicode.nfkd(text).char_list()
   Sentence { letters: letters.parse(with_breaks(symbols)), punctuation: punctuation_of(symbols) }
 }
 
 // Writes an apostrophe in place of each punctuation mark.
 fn with_breaks(symbols: [Char]) -> Text {
+  claim result.char_list()
+    == symbols.map(symbol => if symbol is ',' | '.' | '。' | '?' | '!' { '\'' } else { symbol })
+
   var text = ""
   for symbol in symbols {
     text.push_char(if chinese_form(symbol) is none { symbol } else { '\'' })

@@ -16,6 +16,8 @@ data Outline {
 
 // Keeps the first `count` of the words that look alike, in the order that they're given.
 pub fn of(learned: [Entry], typed: [Letter], count: Size) -> List<Entry> {
+  claim every entry in result { learned.has(entry) }
+
   tones = Set.of(typed.filter_map(letter => letter.tone))
   var pieces = Set<List<u8>>()
   for start in 0..typed.size {

@@ -144,20 +144,42 @@ fn tone_of(piece: [Letter]) -> Tone {
 // Says, for each position up to the end, whether the letters from there on are spelled out: they
 // can all be cut into syllables that have a vowel, with none across a break. Tones are ignored.
 pub fn spelled_out_from(typed: [Letter]) -> List<Bool> {
+  claim result.size == typed.size + 1
+  claim every start in 0..=typed.size { result[start] == is_spelled_out_from(typed, start) }
+
   var is_spelled_out = List.filled(typed.size + 1, false)
   is_spelled_out[typed.size] = true
   for start in reverse 0..typed.size {
+    invariant every at in 0..=typed.size {
+      is_spelled_out[at] == (at >= start and is_spelled_out_from(typed, at))
+    }
+
     for end in start + 1..min(start + max_spelling_size, typed.size) + 1 {
-      spelling = typed[start..end].map(letter => letter.ascii)
-      if is_spelled_out[end] and spellings.has(spelling) and spelling.find_in(vowels) is not none {
-        is_spelled_out[start] = true
+      invariant every at in 0..=typed.size {
+        if at != start {
+          is_spelled_out[at] == (at > start and is_spelled_out_from(typed, at))
+        }
       }
 
-      if typed[end - 1].ends_syllable { break }
+      invariant is_spelled_out[start] == any cut in start + 1..end {
+        is_full_syllable(typed[start..cut]) and is_spelled_out_from(typed, cut)
+      }
+
+      if is_spelled_out[end] and spells_syllable(typed[start..end]) { is_spelled_out[start] = true }
     }
   }
 
   is_spelled_out
+}
+
+// The interjections that have no vowel don't count, and nor does the r of 儿.
+fn spells_syllable(piece: [Letter]) -> Bool {
+  require 1 <= piece.size <= max_spelling_size
+  claim result == is_full_syllable(piece)
+
+  piece[..piece.size - 1].all(letter => not letter.ends_syllable)
+    and piece.any(letter => vowels.has(letter.ascii))
+    and spellings.has(piece.map(letter => letter.ascii))
 }
 
 // Writes a reading with tone marks, as in "nǐ hǎo". The r of 儿 joins the syllable before it.
@@ -182,6 +204,22 @@ fn marked_position(spelling: [u8]) -> Int {
     else spelling.find('o')
     else spelling.find_last_where(letter => vowels.has(letter))
   vowel else if spelling.starts_with("h") { 1 } else { 0 }
+}
+
+// Whether the letters from `start` on are spelled out, for the claims.
+pub spec fn is_spelled_out_from(typed: [Letter], start: Int) -> Bool {
+  decreases typed.size - start
+
+  start == typed.size or any end in start + 1..=typed.size {
+    start >= 0 and is_full_syllable(typed[start..end]) and is_spelled_out_from(typed, end)
+  }
+}
+
+spec fn is_full_syllable(piece: [Letter]) -> Bool {
+  piece.size <= max_spelling_size
+    and spellings.has(piece.map(letter => letter.ascii))
+    and (any letter in piece { vowels.has(letter.ascii) })
+    and every at in 0..piece.size - 1 { not piece[at].ends_syllable }
 }
 
 // How a reading is written, for the claims.
