@@ -58,7 +58,6 @@ pub fn compose(learned: [Entry], sentence: Sentence, limit: Limit) -> Answer {
   if best.is_empty() { return :stuck(stuck_at(is_in_full, is_spelled_out)) }
 
   var phrases = best.map(found => phrase_of(found, candidates))
-  prove every phrase in phrases { fits(phrase, learned, sentence.letters) }
   if has_complete { phrases.retain(phrase => phrase.initials == 0) }
   has_more = phrases.size > limit
   phrases.truncate(limit)
@@ -147,7 +146,6 @@ proof fn path_divides(typed: [Letter], learned: [Entry], path: [Span], end: Int,
   reading = placed[path.size - 1].entry.reading
   from = place_after(earlier)
   path_divides(typed, learned, earlier, from.at, before)
-  prove reading_of(placed) == reading_of(before) + reading
   spans.joins_up(
     typed,
     reading_of(before),

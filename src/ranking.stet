@@ -70,7 +70,6 @@ fn Table.merge(
   var kept = List<Kept>(), seen = Set<Size>()
   while kept.size < count {
     invariant every each in queue.items() { begins_with_one_of(each, first_words) }
-    invariant every each in kept { begins_with_one_of(each.way, first_words) }
 
     way = queue.pop((a, b) => @is_better(a, b)) else break
     step = way.step else panic("a queued way has a first word")

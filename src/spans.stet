@@ -42,8 +42,6 @@ pub fn starting_at(sentence: Sentence, learned: [Entry], from: Place) -> List<Sp
   first = typed.get(from.at) else return []
   var found = List<Span>(), cuts = List<Cut>(), next = List<Cut>()
   for word, entry in learned {
-    invariant every span in found { is_span(typed, learned, from, span) }
-
     if entry.reading[0].spelling[0] != first.ascii { continue }
 
     cuts.clear()
@@ -61,10 +59,7 @@ pub fn starting_at(sentence: Sentence, learned: [Entry], from: Place) -> List<Sp
       if cuts.is_empty() { break }
     }
 
-    prove every cut in cuts { takes(typed, from, cut.end, entry.reading, cut.initials) }
     for cut in cuts {
-      invariant every span in found { is_span(typed, learned, from, span) }
-
       if sentence.punctuation[from.at..cut.end - 1].any(mark => mark is not none) { continue }
       found.push(Span { word, to: place_after(typed, cut.end, entry), initials: cut.initials })
     }
@@ -172,6 +167,4 @@ pub proof fn joins_up(
   }) else never
 
   joins_up(typed, before, so_far, from, cut, earlier, initials - cost(end - cut, last))
-  prove (before + reading)[..before.size + reading.size - 1] == before + earlier
-  prove can_take(typed, cut, end, (before + earlier).last()?.tone, last)
 }

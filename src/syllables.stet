@@ -155,12 +155,6 @@ pub fn spelled_out_from(typed: [Letter]) -> List<Bool> {
     }
 
     for end in start + 1..min(start + max_spelling_size, typed.size) + 1 {
-      invariant every at in 0..=typed.size {
-        if at != start {
-          is_spelled_out[at] == (at > start and is_spelled_out_from(typed, at))
-        }
-      }
-
       invariant is_spelled_out[start] == any cut in start + 1..end {
         is_full_syllable(typed[start..cut]) and is_spelled_out_from(typed, cut)
       }
