@@ -1,6 +1,7 @@
 # pinyin
 Builds a typing dictionary from a Mandarin class's word lists. A lookup takes run-together syllables
-or initials, and offers only the words that the class has learned so far.
+or initials, and offers only the words that the class has learned so far. `phrase` puts those
+words together into sentences.
 
 Build the program with `stet build`, which writes tmp/main. The examples call it `pinyin`.
 
@@ -21,11 +22,18 @@ Build the program with `stet build`, which writes tmp/main. The examples call it
     $ pinyin lookup class.dict nlb --lesson 3
     1  内罗毕  nèi luó bì  lesson 3  initials
 
+    $ pinyin phrase class.dict "nihao, laoshi! ta mang ma?" --lesson 2
+    1  你好，老师！他忙吗？  nǐ hǎo lǎo shī tā máng ma  lesson 2  complete
+    2  你好，老师！她忙吗？  nǐ hǎo lǎo shī tā máng ma  lesson 2  complete
+
+    $ pinyin phrase class.dict tahenmang --lesson 2
+    pinyin: no phrase up to lesson 2 fits: stuck at "henmang"
+
     $ pinyin readings class.dict 好 --lesson 6
     hǎo  lesson 1  你好 好
     hào  lesson 6  爱好
 
-It exits with 0 when it's done, 1 if no word fits, and 2 for a mistake or a file that it can't use.
+It exits with 0 when it's done, 1 if nothing fits, and 2 for a mistake or a file that it can't use.
 
 ## Word lists
 Save a spreadsheet as UTF-8 CSV or TSV, with a first row that names the columns `word`, `pinyin` and
@@ -73,6 +81,25 @@ each such row and writes nothing. Nor does it write if the lists have no words b
 Complete spellings come first, and then the words with the fewest initials. Ties go to the earlier
 lesson, and then to the order of the lists.
 
+## Phrases
+`lookup` offers single words. `phrase` offers one or more learned words in a row, which fit just as
+one word with all their syllables would. So a break ends a syllable, but needn't end a word.
+
+- Each of `,.?!` and `，。？！` is a break that also ends a word. It's printed among the characters, in
+  its Chinese form. It needs a letter since the start, and since the last punctuation.
+- Letters are *spelled out* if they can all be cut into Mandarin syllables, learned or not, with none
+  across a break. Tones don't matter for this, and m, n, ng, hm, hng and r don't count. If the whole
+  text is spelled out, or a complete phrase fits, only complete phrases are offered. Otherwise
+  initials can stand anywhere. So `wan` can't mean 我爱你, but `w'a'n` can.
+- The fewest initials come first, and then the fewest words. Then the first word that differs decides,
+  by its lesson and then by the order of the lists.
+- The same characters with the same reading are offered once, by the words that rank best. A phrase's
+  lesson is the latest among those words.
+- It shows the best 10, or the best N for `--limit N`, from 1 to 1000. If that cuts any off, it says
+  "more phrases fit" on standard error, and still exits with 0.
+- With nothing to offer, it says `stuck at` and the letters after a beginning that learned words spell
+  in full. That's the longest beginning whose rest is spelled out, or else simply the longest.
+
 ## What's proved
 These hold for every run that ends without a panic. Only the dictionary's reader is proved never to
 panic. src/rules.stet joins the main proofs, from the lists' rows through the file to the answers.
@@ -95,6 +122,18 @@ panic. src/rules.stet joins the main proofs, from the lists' rows through the fi
 - Both commands print the table of that answer, for the file, the text and the lesson that they're
   given. A lookup's rows are ranked from 1, and each has its word, its lesson and the right label,
   `complete` or `initials`. Each reading has a row with the first lesson that teaches it.
+
+**Phrases**
+- A phrase has only words of the dictionary, up to the lesson that's given. The search is given no
+  others.
+- Its syllables account for every letter, and respect every break and tone, just as one word's do in
+  a lookup. Punctuation is read as a break. It's labeled `complete` only if no initial stands for a
+  syllable.
+- If the letters are spelled out, every phrase that's offered is complete.
+- `phrase` prints the table of that answer, ranked from 1, with no more rows than the limit. Each row
+  has the latest lesson among its words.
+
+Which of the phrases that fit are offered, and in what order, is only tested.
 
 **Word lists**
 - If a listed word's pinyin is accepted, its syllables have just its letters, end at each of its
@@ -126,6 +165,12 @@ panic. src/rules.stet joins the main proofs, from the lists' rows through the fi
   only initials of two letters. The list itself is taken on trust.
 - That accents, wide letters and look-alike radicals become the plain ones. The pairs in
   src/radicals.txt are taken on trust.
+- That the phrases offered are the best ones, in order and once each, that a complete one rules out
+  initials, that "more phrases fit" is said just when they do, and where `stuck at` points. These are
+  compared with a model that lists every way to divide the letters. So is that punctuation ends a
+  word, and how the characters and punctuation are printed.
+- That a later lesson's words change neither the order of phrases nor a message.
+- That `phrase` takes under a second for 300 letters against 10,000 words, with the usual limit.
 - That no word is offered twice, and no reading is printed twice.
 - How a reading is written with marks, how a table is lined up, the order of a character's readings
   and the words beside them, the messages, the exit codes and reading the command line.
