@@ -2,9 +2,9 @@
 
 ## Open questions
 1. Is a phrase's punctuation one of its characters? Rarely, initials let the same characters with the
-   same reading fit with a comma in two places, as 南，安安南 and 南安，安南 both fit `nan,anan`. They
-   count as one phrase, which is punctuated by the way that ranks best. If two ways have the same
-   words and as many initials, the first word that takes more letters decides.
+   same reading fit with a comma in two places, as 南，安安南，南 and 南安，安南，南 both fit
+   `nan,anan,n`. They count as one phrase, which is punctuated by the way that ranks best. If two ways
+   have the same words and as many initials, the one whose earlier word takes more letters wins.
 
 ## Rules that must always hold
 1. My apostrophe always ends a syllable: `xi'an` never gives me 先, and `na'r4` never 那儿.
