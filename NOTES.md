@@ -1,10 +1,11 @@
 # Notes
 
 ## Open questions
-1. Is a phrase's punctuation one of its characters? Rarely, initials let the same characters with the
-   same reading fit with a comma in two places, as 南，安安南，南 and 南安，安南，南 both fit
-   `nan,anan,n`. They count as one phrase, which is punctuated by the way that ranks best. If two ways
-   have the same words and as many initials, the one whose earlier word takes more letters wins.
+1. Should `lookup --focus N` put a word of lesson N that only matches by initials above another
+   lesson's word that's spelled in full? The ticket sends lesson N "to the top of the list", but rule 3
+   and SPEC.md put complete spellings first, and the ticket doesn't mention them. So rule 3 is kept:
+   lesson N leads the complete spellings, and then leads the matches by initials. With the sample list,
+   `e --lesson 6 --focus 1` gives 饿 (lesson 6, complete) before 二 (lesson 1, initials).
 
 ## Rules that must always hold
 1. My apostrophe always ends a syllable: `xi'an` never gives me 先, and `na'r4` never 那儿.
@@ -26,6 +27,8 @@
     apostrophe and tone that I typed.
 11. No phrase is left out for one that ranks worse, however my letters have to be divided.
 12. Nothing that `phrase` prints, messages included, depends on the words of a later lesson.
+13. With `--focus`, a lookup offers me just the same words as without it.
+14. Without `--focus`, every answer is as it was before there was such an option.
 
 ## Other rules
 - `lookup` offers single listed words, and refuses punctuation. There `woshi` finds nothing unless
@@ -34,12 +37,18 @@
   gives 哪 and 儿.
 - What Unicode counts as a form of `,.?!` or `。`, such as `．`, is that punctuation. `…` is three full
   stops, and so a mistake. Any other punctuation, such as `、`, is a mistake too.
+- Punctuation isn't one of a phrase's characters. So 南，安安南，南 and 南安，安南，南, which both fit
+  `nan,anan,n`, count as one phrase, which is punctuated by the way that ranks best. If two ways have
+  the same words and as many initials, the one whose earlier word takes more letters wins.
 - A tone digit is still a break when `phrase` decides whether letters are spelled out, so `ha3o` is
   and `h3ao` isn't.
 - `stuck at` writes ü as u after j, q, x and y, as pinyin does.
 - Only a listed tone matches, even if it changes in speech. A teacher who wants both `bu4shi4` and
   `bu2shi4` lists 不是 twice.
 - `--lesson` is required, so that forgetting it can't show later words. It includes that lesson.
+- `--focus` can name a lesson after `--lesson`. That changes nothing, since none of its words is offered.
+- `--focus` can change the lesson that a phrase shows, if the same characters can be made of other
+  words, and those now rank best.
 - A lesson is a whole number from 0 to 4294967295. A dictionary's offsets have to fit in 32 bits.
 - A lookup that finds nothing doesn't say whether a later lesson has a match.
 - Only listed words are offered: listing 银行 doesn't make 行 a word. A word whose two readings both
