@@ -22,7 +22,7 @@ type Command =
   | build(lists: Lists, Build)  // make a dictionary from CSV or TSV word lists
   | lookup(dictionary: cli.File, pinyin: Text, Lookup)  // offer words for pinyin, best first
   | phrase(dictionary: cli.File, pinyin: Text, Compose)  // put learned words together, best first
-  | readings(dictionary: cli.File, character: Text, Lookup)  // list a character's readings
+  | readings(dictionary: cli.File, character: Text, Readings)  // list a character's readings
 
 type Lists = List<cli.File> where it.size > 0
 
@@ -32,6 +32,7 @@ data Build {
 
 data Lookup {
   lesson: Lesson,  // the lesson that the class has reached
+  focus: Lesson?,  // put this lesson's words first, though never initials before a full spelling
 }
 
 data Compose {
@@ -39,10 +40,15 @@ data Compose {
   limit: Limit = 10,  // show the best N phrases
 }
 
+data Readings {
+  lesson: Lesson,  // the lesson that the class has reached
+}
+
 Command is cli.Cli
 Build is cli.Cli { out as "-o --out" }
 Lookup is cli.Cli { lesson as "-l --lesson" }
 Compose is cli.Cli { lesson as "-l --lesson" }
+Readings is cli.Cli { lesson as "-l --lesson" }
 
 type Failure { message: Text }
 
@@ -134,28 +140,31 @@ fn read_lists(lists: [cli.File]) -> List<Entry> {
   entries
 }
 
-fn lookup(source: cli.File, pinyin: Str, lesson: Lesson) -> u8 {
-  // What's printed is the whole answer, for this pinyin and this lesson.
+fn lookup(source: cli.File, pinyin: Str, lesson: Lesson, focus: Lesson?) -> u8 {
+  // What's printed is the whole answer, for this pinyin, this lesson and this focus.
   claim never uses Stdout except [print]
   claim before print(text) {
     any io.read(path, _) returned file {
       path == source.path() and any report.of_offers(ranked) returned table {
         text == table
-          and ranked == offers.look_up(dictionary.open(file), letters.parse(pinyin), lesson)
+          and ranked == offers.look_up(dictionary.open(file), letters.parse(pinyin), lesson, focus)
       }
     }
   }
 
   claim if succeeds {
-    any offers.look_up(_, typed, asked) returned ranked {
-      typed == letters.parse(pinyin) and asked == lesson and (ranked.is_empty() or print returned _)
+    any offers.look_up(_, typed, asked, practised) returned ranked {
+      typed == letters.parse(pinyin)
+        and asked == lesson
+        and practised == focus
+        and (ranked.is_empty() or print returned _)
     }
   }
 
   typed = letters.parse(pinyin) catch e { fail Failure { message: "\"{pinyin}\" {e.message}" } }
 
   file = io.read(source.path())
-  ranked = offers.look_up(dictionary.open(file), typed, lesson) catch e {
+  ranked = offers.look_up(dictionary.open(file), typed, lesson, focus) catch e {
     fail unreadable(source, e)
   }
 
@@ -264,7 +273,7 @@ fn print(text: Str) { io.with_stdout(add => add(text)) }
 fn run(command: Command) -> u8 {
   match command {
     :build(lists, options) => build(lists, options.out)
-    :lookup(source, pinyin, options) => lookup(source, pinyin, options.lesson)
+    :lookup(source, pinyin, options) => lookup(source, pinyin, options.lesson, options.focus)
     :phrase(source, pinyin, options) => phrase(source, pinyin, options.lesson, options.limit)
     :readings(source, character, options) => list_readings(source, character, options.lesson)
   }

@@ -275,6 +275,90 @@ test "the words of a later lesson change nothing that a phrase prints" with scen
   })
 }
 
+const practice_words = """
+  word,pinyin,lesson
+  我,wǒ,1
+  你,nǐ,1
+  好,hǎo,1
+  你好,nǐhǎo,1
+  几,jǐ,1
+  这,zhè,1
+  车,chē,1
+  做,zuò,1
+  住,zhù,2
+  号,hào,2
+  做,zuò,3
+  最后,zuìhòu,3
+  坐,zuò,3
+  中,zhōng,3
+  座,zuò,4
+  """
+
+fn with_practice_class(scene: fn()) {
+  scenarios.run(main, autostart: false, files: [("words.csv", practice_words.bytes)], () => {
+    expect run_command("build words.csv --out class.dict")
+      == printed("wrote 14 words in 498 bytes\n")
+    scene()
+  })
+}
+
+test "a lookup puts the lesson in focus first, but not a word that it repeats" with scenarios {
+  with_practice_class(() => {
+    expect run_command("lookup class.dict zuo --lesson 4 --focus 3") == printed(
+      "1  坐  zuò  lesson 3  complete\n"
+        + "2  做  zuò  lesson 1  complete\n"
+        + "3  座  zuò  lesson 4  complete\n"
+    )
+    expect run_command("lookup class.dict zh --lesson 4 --focus 3") == printed(
+      "1  中    zhōng    lesson 3  initials\n"
+        + "2  最后  zuì hòu  lesson 3  initials\n"
+        + "3  这    zhè      lesson 1  initials\n"
+        + "4  住    zhù      lesson 2  initials\n"
+    )
+  })
+}
+
+test "a focus on a lesson that has no word to offer changes nothing in a lookup" with scenarios {
+  with_practice_class(() => {
+    expect run_command("lookup class.dict zuo --lesson 4 --focus 2") == printed(
+      "1  做  zuò  lesson 1  complete\n"
+        + "2  坐  zuò  lesson 3  complete\n"
+        + "3  座  zuò  lesson 4  complete\n"
+    )
+    for typed in ["zuo", "zuo3"] {
+      for focus in [0, 4, 4294967295] {
+        expect run_command("lookup class.dict {typed} -l 3 --focus {focus}")
+          == run_command("lookup class.dict {typed} -l 3")
+      }
+    }
+  })
+}
+
+// Expects a command to describe --focus, to read it as it does --lesson, and to need --lesson
+// still.
+fn expect_focus_option(command: Str) {
+  expect run_command("{command} --help").stdout.contains("--focus N")
+  for mistake in ["new", "''", "-1", "3.0", "3,4", "4294967296", ""] {
+    answer = run_command("{command} class.dict zuo --lesson 4 --focus {mistake}")
+    expect answer.exit_code == 2 and answer.stdout.is_empty()
+  }
+
+  for written in ["03", "+3", "' 3'", "0x3", "３"] {
+    expect run_command("{command} class.dict zuo --lesson 4 --focus {written}").exit_code
+      == run_command("{command} class.dict zuo --lesson {written}").exit_code
+  }
+
+  expect run_command("{command} class.dict zuo --focus 3").exit_code == 2
+}
+
+test "a lookup's focus is written as a lesson is, and readings takes none" with scenarios {
+  with_practice_class(() => {
+    expect_focus_option("lookup")
+    answer = run_command("readings class.dict 坐 --lesson 4 --focus 3")
+    expect answer.exit_code == 2 and answer.stdout.is_empty()
+  })
+}
+
 // Builds class.dict again from a list that has these mistakes, which has to leave it as it was.
 fn expect_mistakes(list: Str, mistakes: [Str]) {
   before = read_file_bytes("class.dict")

@@ -23,7 +23,12 @@ ByLetters is Guide {
   }
 }
 
-pub fn look_up(dictionary: Dictionary, typed: [Letter], lesson: Lesson) -> List<Offer> {
+pub fn look_up(
+  dictionary: Dictionary,
+  typed: [Letter],
+  lesson: Lesson,
+  focus: Lesson?,
+) -> List<Offer> {
   claim if dictionary.is_sound() { succeeds }
   claim if succeeds {
     every offer in result {
@@ -37,7 +42,7 @@ pub fn look_up(dictionary: Dictionary, typed: [Letter], lesson: Lesson) -> List<
     }
   }
 
-  claim if succeeds { is_ranked(result) }
+  claim if succeeds { is_ranked(result, focus) }
 
   // A word whose letters were all typed never comes after one that had some left out.
   claim if succeeds {
@@ -73,7 +78,7 @@ pub fn look_up(dictionary: Dictionary, typed: [Letter], lesson: Lesson) -> List<
     fit_is_followed(entry.reading, initials, 0, start, guide)
   }
 
-  ranked = choose(dictionary.search(start, guide), typed, lesson)
+  ranked = choose(dictionary.search(start, guide), typed, lesson, focus)
   prove every offer in ranked {
     offer.initials >= 0 and (offer.initials == 0) == is_in_full(typed, offer)
   } by {
@@ -83,13 +88,13 @@ pub fn look_up(dictionary: Dictionary, typed: [Letter], lesson: Lesson) -> List<
   ranked
 }
 
-fn choose(candidates: [Entry], typed: [Letter], lesson: Lesson) -> List<Offer> {
+fn choose(candidates: [Entry], typed: [Letter], lesson: Lesson, focus: Lesson?) -> List<Offer> {
   claim every offer in result { offer.entry.lesson <= lesson and candidates.has(offer.entry) }
   claim every offer in result {
     divides(typed, typed.size, offer.entry.reading, offer.initials)
   }
 
-  claim is_ranked(result)
+  claim is_ranked(result, focus)
 
   // No candidate that's learned and fits is left out, or ranked by less than its best division.
   claim every entry in candidates {
@@ -108,7 +113,15 @@ fn choose(candidates: [Entry], typed: [Letter], lesson: Lesson) -> List<Offer> {
     }
   }
 
-  offers.sort_by(offer => (offer.initials, offer.entry.lesson, offer.entry.position))
+  offers.sort_by(
+    offer => (
+      offer.initials != 0,
+      offer.entry.lesson != focus,
+      offer.initials,
+      offer.entry.lesson,
+      offer.entry.position,
+    )
+  )
   offers
 }
 
@@ -116,15 +129,23 @@ spec fn is_in_full(typed: [Letter], offer: Offer) -> Bool {
   typed.size == offer.entry.reading.sum(syllable => syllable.spelling.size)
 }
 
-// No offer comes before one with fewer initials, so the complete spellings are first. Ties go to
-// the earlier lesson, and then to the order of the lists.
-spec fn is_ranked(offers: [Offer]) -> Bool {
+// The complete spellings are first. Among those, and among the rest, the lesson in focus leads.
+// Then no offer comes before one with fewer initials, and ties go to the earlier lesson, and then
+// to the order of the lists.
+spec fn is_ranked(offers: [Offer], focus: Lesson?) -> Bool {
   every later in 0..offers.size {
-    every earlier in 0..later { can_precede(offers[earlier], offers[later]) }
+    every earlier in 0..later { can_precede(offers[earlier], offers[later], focus) }
   }
 }
 
-spec fn can_precede(first: Offer, second: Offer) -> Bool {
+spec fn can_precede(first: Offer, second: Offer, focus: Lesson?) -> Bool {
+  if focus is some(practised) {
+    if (first.initials == 0) != (second.initials == 0) { return first.initials == 0 }
+    if (first.entry.lesson == practised) != (second.entry.lesson == practised) {
+      return first.entry.lesson == practised
+    }
+  }
+
   if first.initials != second.initials { return first.initials < second.initials }
   if first.entry.lesson != second.entry.lesson { return first.entry.lesson < second.entry.lesson }
   first.entry.position <= second.entry.position

@@ -1,13 +1,13 @@
 import ./encoder
 import ./samples { Pitch, Week, Word, entries_from, entries_of }
 
-fn offered(entries: [Entry], typed: Str, lesson: Lesson) -> List<Offer> {
+fn offered(entries: [Entry], typed: Str, lesson: Lesson, focus: Lesson? = none) -> List<Offer> {
   file = encoder.encode(words.without_repeats(entries))
-  look_up(dictionary.open(file), letters.parse(typed), lesson)
+  look_up(dictionary.open(file), letters.parse(typed), lesson, focus)
 }
 
-fn words_offered(rows: [Str], typed: Str, lesson: Lesson) -> Text {
-  offered(entries_of(rows), typed, lesson).map(offer => offer.entry.word()).join(" ")
+fn words_offered(rows: [Str], typed: Str, lesson: Lesson, focus: Lesson? = none) -> Text {
+  offered(entries_of(rows), typed, lesson, focus).map(offer => offer.entry.word()).join(" ")
 }
 
 test "complete spellings come first, even from a later lesson" {
@@ -25,6 +25,19 @@ test "a reading that's taught later isn't offered early for a character that's k
   rows = ["长,cháng,1", "长,zhǎng,5"]
   expect words_offered(rows, "zhang", 4) == ""
   expect words_offered(rows, each("chang", "zhang"), 5) == "长"
+}
+
+test "the lesson in focus leads, and each group keeps its order" {
+  rows = ["最后,zuìhòu,2", "住,zhù,3", "中,zhōng,2", "这,zhè,1", "找,zhǎo,2", "最好,zuìhǎo,0"]
+  expect words_offered(rows, "zh", 3) == "这 中 找 住 最好 最后"
+  expect words_offered(rows, "zh", 3, 2) == "中 找 最后 这 住 最好"
+  expect words_offered(rows, "zh", 3, 0) == "最好 这 中 找 住 最后"
+}
+
+test "a focus never puts initials before a complete spelling" {
+  rows = ["下年,xià nián,1", "喜爱你,xǐ ài nǐ,2", "先,xiān,1", "西安,xī ān,2"]
+  expect words_offered(rows, "xian", 2, 2) == "西安 先 喜爱你 下年"
+  expect words_offered(rows[..3], "xian", 2, 2) == "先 喜爱你 下年"
 }
 
 // The model tries every way to cut the typed text, and shares no code with the program.
@@ -75,6 +88,12 @@ fn model(listed: [Word], typed: Str, lesson: Int) -> List<(Int, Int, Int)> {
   found.sorted()
 }
 
+// Moves the words of one lesson to the top, and then the complete spellings, as rule 3 demands.
+fn model_focused(found: [(Int, Int, Int)], focus: Int) -> List<(Int, Int, Int)> {
+  moved = found.filter(offer => offer.1 == focus) + found.filter(offer => offer.1 != focus)
+  moved.filter(offer => offer.0 == 0) + moved.filter(offer => offer.0 > 0)
+}
+
 type Ending = nothing | apostrophe | right_tone | any_tone(Pitch)
 type Typing { size: u8, ending: Ending, after_r: Ending }
 
@@ -111,6 +130,24 @@ test "lookups agree with a model" (listed: List<Word>, habits: [Typing; 3], less
   }
 }
 
+test "lookups with a focus agree with the model" (
+  listed: List<Word>,
+  habits: [Typing; 3],
+  lesson: Week,
+) {
+  file = encoder.encode(words.without_repeats(entries_from(listed)))
+  for word in listed.first_items(8) {
+    typed = type_badly(word, habits)
+    unfocused = model(listed, typed, lesson)
+    for focus in 0..=4 {
+      offers = look_up(dictionary.open(file), letters.parse(typed), u32(lesson), u32(focus))
+      expect offers.map(
+        offer => (offer.initials, Int(offer.entry.lesson), Int(offer.entry.position))
+      ) == model_focused(unfocused, focus)
+    }
+  }
+}
+
 // Tries every query of up to four keys, on every word of one or two parts.
 fn expect_short_queries_agree(parts: [samples.Part], keys: [Str]) {
   var listed = List<Word>()
@@ -125,7 +162,7 @@ fn expect_short_queries_agree(parts: [samples.Part], keys: [Str]) {
   for _ in 0..4 {
     queries = queries.flat_map(query => keys.map(key => query + key))
     for typed in queries {
-      offers = look_up(opened, letters.parse(typed), 1)
+      offers = look_up(opened, letters.parse(typed), 1, none)
       expect offers.map(
         offer => (offer.initials, Int(offer.entry.lesson), Int(offer.entry.position))
       ) == model(listed, typed, 1)
@@ -167,7 +204,7 @@ test "every syllable is found in full and by its initial, and by no other start 
   for spelling in spellings {
     for size in 1..=spelling.size {
       typed = spelling[..size]
-      found = look_up(opened, letters.parse("{typed}5"), 1)
+      found = look_up(opened, letters.parse("{typed}5"), 1, none)
         .filter(offer => offer.entry.reading[0].spelling == spelling.bytes)
         .map(offer => (offer.entry.reading[0].tone, offer.initials))
       if size == spelling.size {

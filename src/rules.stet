@@ -12,10 +12,10 @@ pub proof fn reads_back(entries: [Entry]) {
 }
 
 // A lookup offers the listed words that are learned and fit, and no others.
-pub proof fn offers_listed_words(listed: [Entry], typed: [Letter], lesson: Lesson) {
+pub proof fn offers_listed_words(listed: [Entry], typed: [Letter], lesson: Lesson, focus: Lesson?) {
   claim if words.without_repeats(listed) returns kept
       and encoder.encode(kept) returns file
-      and offers.look_up(dictionary.open(file), typed, lesson) returns ranked {
+      and offers.look_up(dictionary.open(file), typed, lesson, focus) returns ranked {
     (every offer in ranked {
       listed.has(offer.entry)
         and offer.entry.lesson <= lesson
