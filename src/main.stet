@@ -37,6 +37,7 @@ data Lookup {
 
 data Compose {
   lesson: Lesson,     // the lesson that the class has reached
+  focus: Lesson?,     // prefer this lesson's words, after fewest initials and fewest words
   limit: Limit = 10,  // show the best N phrases
 }
 
@@ -177,12 +178,12 @@ fn lookup(source: cli.File, pinyin: Str, lesson: Lesson, focus: Lesson?) -> u8 {
   0
 }
 
-fn phrase(source: cli.File, pinyin: Str, lesson: Lesson, limit: Limit) -> u8 {
+fn phrase(source: cli.File, pinyin: Str, lesson: Lesson, focus: Lesson?, limit: Limit) -> u8 {
   // Only the words up to this lesson are put together.
   claim before phrases.compose(learned, typed, asked) {
     any io.read(path, _) returned contents {
       path == source.path()
-        and learned == phrases.learned_words(dictionary.open(contents).entries(), lesson)
+        and learned == phrases.learned_words(dictionary.open(contents).entries(), lesson, focus)
         and typed == sentences.parse(pinyin)
         and asked == limit
     }
@@ -213,7 +214,7 @@ fn phrase(source: cli.File, pinyin: Str, lesson: Lesson, limit: Limit) -> u8 {
 
   file = io.read(source.path())
   entries = dictionary.open(file).entries() catch e { fail unreadable(source, e) }
-  match phrases.compose(phrases.learned_words(entries, lesson), sentence, limit) {
+  match phrases.compose(phrases.learned_words(entries, lesson, focus), sentence, limit) {
     :stuck(at) => {
       rest = sentence.letters[at..].map(letter => "{Char(letter.ascii)}").join("")
       stop(exit_not_found, "no phrase up to lesson {lesson} fits: stuck at \"{rest}\"")
@@ -274,7 +275,8 @@ fn run(command: Command) -> u8 {
   match command {
     :build(lists, options) => build(lists, options.out)
     :lookup(source, pinyin, options) => lookup(source, pinyin, options.lesson, options.focus)
-    :phrase(source, pinyin, options) => phrase(source, pinyin, options.lesson, options.limit)
+    :phrase(source, pinyin, options) =>
+      phrase(source, pinyin, options.lesson, options.focus, options.limit)
     :readings(source, character, options) => list_readings(source, character, options.lesson)
   }
 }

@@ -334,6 +334,34 @@ test "a focus on a lesson that has no word to offer changes nothing in a lookup"
   })
 }
 
+test "a phrase prefers the lesson in focus, and a limit takes the best by that" with scenarios {
+  with_practice_class(() => {
+    expect run_command("phrase class.dict wozuoche --lesson 4 --focus 3 --limit 1")
+      == CommandResult {
+        stdout: "1  我坐车  wǒ zuò chē  lesson 3  complete\n",
+        stderr: "pinyin: more phrases fit than the 1 shown\n",
+      }
+
+    expect run_command(`phrase class.dict "nihao, ji hao?" --lesson 2 --focus 2`) == printed(
+      "1  你好，几号？  nǐ hǎo jǐ hào  lesson 2  complete\n"
+        + "2  你好，几好？  nǐ hǎo jǐ hǎo  lesson 1  complete\n"
+        + "3  你号，几号？  nǐ hào jǐ hào  lesson 2  complete\n"
+        + "4  你号，几好？  nǐ hào jǐ hǎo  lesson 2  complete\n"
+    )
+  })
+}
+
+test "a focus on a lesson that has no word to offer changes nothing in a phrase" with scenarios {
+  with_practice_class(() => {
+    for typed in ["wozuoche", "wozuoche --limit 1", "wozuofan"] {
+      for focus in [0, 2, 4, 4294967295] {
+        expect run_command("phrase class.dict {typed} -l 3 --focus {focus}")
+          == run_command("phrase class.dict {typed} -l 3")
+      }
+    }
+  })
+}
+
 // Expects a command to describe --focus, to read it as it does --lesson, and to need --lesson
 // still.
 fn expect_focus_option(command: Str) {
@@ -351,9 +379,10 @@ fn expect_focus_option(command: Str) {
   expect run_command("{command} class.dict zuo --focus 3").exit_code == 2
 }
 
-test "a lookup's focus is written as a lesson is, and readings takes none" with scenarios {
+test "a focus is written as a lesson is, and readings takes none" with scenarios {
   with_practice_class(() => {
     expect_focus_option("lookup")
+    expect_focus_option("phrase")
     answer = run_command("readings class.dict 坐 --lesson 4 --focus 3")
     expect answer.exit_code == 2 and answer.stdout.is_empty()
   })

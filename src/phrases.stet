@@ -22,14 +22,16 @@ pub type Answer =
 
 pub type Limit = Int where 1 <= it <= 1000
 
-// Returns the words up to a lesson, in the order of their rank. The rest of this module sees no
-// others, so no later word can change an answer.
-pub fn learned_words(entries: [Entry], lesson: Lesson) -> List<Entry> {
+// Returns the words up to a lesson, in the order of their rank, which the lesson in focus leads.
+// The rest of this module sees no others, so no later word can change an answer.
+pub fn learned_words(entries: [Entry], lesson: Lesson, focus: Lesson?) -> List<Entry> {
   claim every entry: Entry {
     result.has(entry) == (entries.has(entry) and entry.lesson <= lesson)
   }
 
-  entries.filter(entry => entry.lesson <= lesson).sorted_by(entry => (entry.lesson, entry.position))
+  entries
+    .filter(entry => entry.lesson <= lesson)
+    .sorted_by(entry => (entry.lesson != focus, entry.lesson, entry.position))
 }
 
 pub fn compose(learned: [Entry], sentence: Sentence, limit: Limit) -> Answer {

@@ -1,9 +1,15 @@
 import random
 import ./samples { entries_of }
 
-fn answer_for(rows: [Str], text: Str, lesson: Lesson = 1, limit: Limit = 10) -> Text {
+fn answer_for(
+  rows: [Str],
+  text: Str,
+  lesson: Lesson = 1,
+  limit: Limit = 10,
+  focus: Lesson? = none,
+) -> Text {
   sentence = sentences.parse(text)
-  match compose(learned_words(entries_of(rows), lesson), sentence, limit) {
+  match compose(learned_words(entries_of(rows), lesson, focus), sentence, limit) {
     :offered(phrases, has_more) => phrases.map(phrase => phrase.text(sentence)).join(" ")
       + if has_more { " ..." } else { "" }
     :stuck(at) => "stuck at {at}"
@@ -60,6 +66,29 @@ test "a phrase whose punctuation fits in two places is offered once" {
   expect offered.filter(phrase => phrase.replace("，", "") == "南安安南南") == ["南，安安南，南"]
 }
 
+test "the lesson in focus wins at the first word that differs, and not by its number of words" {
+  rows = ["他,tā,1", "她,tā,2", "它,tā,3"]
+  expect answer_for(rows, "tatata", 2, 5, 2) == "她她她 她她他 她他她 她他他 他她她 ..."
+  expect answer_for(rows, "ta", 3, focus: 3) == "它 他 她"
+  expect answer_for(rows, "ta", 3, 1, 3) == "它 ..."
+}
+
+test "fewest initials and fewest words come before the lesson in focus" {
+  expect answer_for(["中国,Zhōngguó,1", "钟,zhōng,2", "过,guò,2"], "zhongguo", 2, focus: 2)
+    == "中国 钟过"
+  expect answer_for(["我,wǒ,1", "啊,a,1", "爱,ài,2"], "w'a", 2, focus: 2) == "我啊 我爱"
+}
+
+test "a focus can choose which words make a phrase, and so its lesson" {
+  entries = entries_of(["中,zhōng,1", "国人,guórén,1", "中国,Zhōngguó,2", "人,rén,1"])
+  for (focus, lesson) in [(1, 1), (2, 2)] {
+    learned = learned_words(entries, 2, u32(focus))
+    :offered(phrases, _) =
+      compose(learned, sentences.parse("zhongguoren"), 10) else panic("it fits")
+    expect phrases.map(phrase => Int(phrase.lesson())) == [lesson]
+  }
+}
+
 // The model lists every way that words can take the letters, and shares no code with the program.
 
 data Sound { spelling: Text, tone: Int }
@@ -70,6 +99,11 @@ data Key { letter: Text, after: Text }
 
 // `ranks` has each word's lesson and row, and `left` the number of letters that remain after it.
 data Way { initials: Int = 0, ranks: List<(Int, Int)> = [], left: List<Int> = [] }
+
+// A word of the lesson in focus beats any other, as if that lesson came before lesson 0.
+fn Way.ranks_for(self, focus: Int?) -> List<(Int, Int)> {
+  @ranks.map(((lesson, row)) => (if lesson == focus { -1 } else { lesson }, row))
+}
 
 fn letters_of(keys: [Key]) -> Text { keys.map(key => key.letter).join("") }
 
@@ -98,6 +132,10 @@ fn model_ends(keys: [Key], at: Int, tone_before: Int, sounds: [Sound]) -> List<(
   found
 }
 
+fn repeats_earlier_lesson(row: Row, rows: [Row]) -> Bool {
+  rows.any(other => other.lesson < row.lesson and Row { ..other, lesson: row.lesson } == row)
+}
+
 fn model_ways(
   rows: [Row],
   lesson: Int,
@@ -108,7 +146,7 @@ fn model_ways(
   if at == keys.size { return [Way {}] }
   var found = List<Way>()
   for position, row in rows {
-    if row.lesson > lesson { continue }
+    if row.lesson > lesson or repeats_earlier_lesson(row, rows) { continue }
     for (end, initials) in model_ends(keys, at, tone_before, row.sounds) {
       for rest in model_ways(rows, lesson, keys, end, row.sounds[row.sounds.size - 1].tone) {
         found.push(Way {
@@ -144,7 +182,7 @@ fn model_is_spelled_out(keys: [Key]) -> Bool {
 }
 
 // Returns a line for each phrase, with no limit, or else one that says where it's stuck.
-fn model(rows: [Row], lesson: Int, keys: [Key]) -> List<Text> {
+fn model(rows: [Row], lesson: Int, keys: [Key], focus: Int?) -> List<Text> {
   var ways = model_ways(rows, lesson, keys)
   if model_is_spelled_out(keys) or ways.any(way => way.initials == 0) {
     ways.retain(way => way.initials == 0)
@@ -159,7 +197,7 @@ fn model(rows: [Row], lesson: Int, keys: [Key]) -> List<Text> {
   }
 
   var lines = Map<(Text, List<Sound>), Text>()
-  for way in ways.sorted_by(way => (way.initials, way.ranks.size, way.ranks, way.left)) {
+  for way in ways.sorted_by(way => (way.initials, way.ranks.size, way.ranks_for(focus), way.left)) {
     used = way.ranks.map(rank => rows[rank.1])
     var text = ""
     for at, row in used {
@@ -225,15 +263,15 @@ fn line_of(phrase: Phrase, sentence: Sentence) -> Text {
   "{phrase.text(sentence)} {ranks} {phrase.lesson()} {phrase.initials}"
 }
 
-test "phrases agree with a model, at any limit" (seed: u64) {
-  set_time_limit(120s)
+fn expect_drawn_phrases_agree(seed: u64, has_focus: Bool) {
   var rng = random.new(seed)
   for _ in 0..20 {
     rows = draw_class(edit rng)
     keys = draw_keys(edit rng, rows)
     lesson = 1 + rng.below(3)
-    expected = model(rows, lesson, keys)
-    learned = learned_words(entries_in(rows).reversed(), u32(lesson))
+    focus: Int? = if has_focus { rng.below(4) } else { none }
+    expected = model(rows, lesson, keys, focus)
+    learned = learned_words(entries_in(rows).reversed(), u32(lesson), focus.map(each => u32(each)))
     sentence = sentences.parse(keys.map(key => key.letter + key.after).join(""))
     for limit in [1, 2, 5, 1000] {
       match compose(learned, sentence, limit) {
@@ -245,4 +283,14 @@ test "phrases agree with a model, at any limit" (seed: u64) {
       }
     }
   }
+}
+
+test "phrases agree with a model, at any limit" (seed: u64) {
+  set_time_limit(120s)
+  expect_drawn_phrases_agree(seed, has_focus: false)
+}
+
+test "phrases with a focus agree with the model, at any limit" (seed: u64) {
+  set_time_limit(120s)
+  expect_drawn_phrases_agree(seed, has_focus: true)
 }
