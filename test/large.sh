@@ -18,6 +18,9 @@ awk 'BEGIN {
 grep -q 'wrote 160,000 words' out
 "$PROGRAM" lookup many.dict mmmm -l 40 > out
 expect_lines 81
+"$PROGRAM" lookup many.dict mmmm -l 40 --focus 10 > focused
+head -n 9 focused | grep -c 'lesson 10' | grep -qx 9
+[ "$(cut -c 3- focused | sort)" = "$(cut -c 3- out | sort)" ]
 "$PROGRAM" lookup many.dict mmmm -l 6 > out
 expect_lines 9
 "$PROGRAM" lookup many.dict zhongguoxuesheng -l 40 > out
@@ -26,6 +29,9 @@ echo '1  中国学生  zhōng guó xué shēng  lesson 21  complete' | diff - ou
 expect_lines 1
 "$PROGRAM" phrase many.dict mmmmmmmm -l 40 --limit 1000 > out
 expect_lines 1000
+"$PROGRAM" phrase many.dict mmmmmmmm -l 40 --limit 1000 --focus 10 > out
+expect_lines 1000
+head -n 1 out | grep -q '吗妈妈吗吗妈妈吗 '
 
 # The same words between tabs, with a stray quote in every row.
 awk -F, '{ print $1 "\t" $2 "\t5\" tall\t" $3 }' many.csv > many.tsv

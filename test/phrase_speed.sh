@@ -22,12 +22,15 @@ build_from() {
   "$PROGRAM" build words.csv -o class.dict > /dev/null
 }
 
-# Types a piece again and again, up to 300 letters, and expects ten phrases with this label.
+# Types a piece again and again, up to 300 letters, and expects ten phrases with this label. It's
+# timed with a focus and without.
 expect_quick() {
   typed=$(awk -v piece="$1" 'BEGIN { for (i = 0; i < 300; i += length(piece)) printf "%s", piece }')
-  (ulimit -t 1 && exec "$PROGRAM" phrase class.dict "$typed" -l 30 > out 2> err)
-  [ "$(grep -c "$2\$" out)" -eq 10 ] || { echo "expected ten phrases for $1"; exit 1; }
-  grep -q 'more phrases fit' err
+  for focus in '' --focus=30; do
+    (ulimit -t 1 && exec "$PROGRAM" phrase class.dict "$typed" -l 30 $focus > out 2> err)
+    [ "$(grep -c "$2\$" out)" -eq 10 ] || { echo "expected ten phrases for $1 $focus"; exit 1; }
+    grep -q 'more phrases fit' err
+  done
 }
 
 build_from 'wo shi xue sheng ni hao ma ta zhong guo ren lao bu qu zai hen de you jia ke'
