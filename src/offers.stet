@@ -42,6 +42,10 @@ pub fn look_up(
     }
   }
 
+  claim if succeeds {
+    every offer in result { is_by_best_division(typed, offer) }
+  }
+
   claim if succeeds { is_ranked(result, focus) }
 
   // A word whose letters were all typed never comes after one that had some left out.
@@ -88,12 +92,26 @@ pub fn look_up(
   ranked
 }
 
+// A focus only changes the order. No offer is gained, lost or labeled differently.
+pub proof fn focus_keeps_offers(
+  dictionary: Dictionary,
+  typed: [Letter],
+  lesson: Lesson,
+  focus: Lesson,
+) {
+  claim if look_up(dictionary, typed, lesson, none) returns plain
+      and look_up(dictionary, typed, lesson, focus) returns focused {
+    every offer: Offer { focused.has(offer) == plain.has(offer) }
+  }
+}
+
 fn choose(candidates: [Entry], typed: [Letter], lesson: Lesson, focus: Lesson?) -> List<Offer> {
   claim every offer in result { offer.entry.lesson <= lesson and candidates.has(offer.entry) }
   claim every offer in result {
     divides(typed, typed.size, offer.entry.reading, offer.initials)
   }
 
+  claim every offer in result { is_by_best_division(typed, offer) }
   claim is_ranked(result, focus)
 
   // No candidate that's learned and fits is left out, or ranked by less than its best division.
@@ -123,6 +141,12 @@ fn choose(candidates: [Entry], typed: [Letter], lesson: Lesson, focus: Lesson?) 
     )
   )
   offers
+}
+
+spec fn is_by_best_division(typed: [Letter], offer: Offer) -> Bool {
+  every initials: Int {
+    if divides(typed, typed.size, offer.entry.reading, initials) { offer.initials <= initials }
+  }
 }
 
 spec fn is_in_full(typed: [Letter], offer: Offer) -> Bool {
