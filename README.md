@@ -12,6 +12,10 @@ Build the program with `stet build`, which writes tmp/main. The examples call it
     1  西安  xī ān  lesson 3  complete
     2  先    xiān   lesson 5  complete
 
+    $ pinyin lookup class.dict xian --lesson 5 --focus 5
+    1  先    xiān   lesson 5  complete
+    2  西安  xī ān  lesson 3  complete
+
     $ pinyin lookup class.dict "xi'an" --lesson 5
     1  西安  xī ān  lesson 3  complete
 
@@ -100,6 +104,17 @@ one word with all their syllables would. So a break ends a syllable, but needn't
 - With nothing to offer, it says `stuck at` and the letters after a beginning that learned words spell
   in full. That's the longest beginning whose rest is spelled out, or else simply the longest.
 
+## Practising a lesson
+`lookup` and `phrase` take `--focus N`, which puts the words of lesson N first. N is written as it is
+for `--lesson`, which is still required. A word's lesson is the one that `lookup` shows, so a repeated
+row counts from its earliest. If no word of lesson N fits, nothing changes, and there's no warning.
+
+- `lookup` offers the same words as without it. Complete spellings still come before matches by
+  initials. In each of those two parts, the words of lesson N go to the top and the others follow,
+  both in their usual order.
+- In `phrase`, the fewest initials and then the fewest words still come first. But at the first word
+  that differs, a word of lesson N beats a word of any other. `--limit` takes the best by this order.
+
 ## What's proved
 These hold for every run that ends without a panic. Only the dictionary's reader is proved never to
 panic. src/rules.stet joins the main proofs, from the lists' rows through the file to the answers.
@@ -116,12 +131,14 @@ panic. src/rules.stet joins the main proofs, from the lists' rows through the fi
 - A word fits if a syllable ends at each break, and each tone is that of its syllable, or on the r
   of 儿, that of the syllable before. A tone never applies to a syllable that an earlier break has
   ended.
-- Words with fewer initials come first, and a word has none exactly when every letter was typed.
-  Ties go to the earlier lesson, and then to the earlier position.
+- Words with no initials come first, and a word has none exactly when every letter was typed. Among
+  those, and among the rest, the lesson in focus leads, if there is one. Then words with fewer
+  initials come first. Ties go to the earlier lesson, and then to the earlier position.
+- A lookup with a focus offers just the same words as one without, each with the same lesson and label.
 - `readings` gives every reading that the character has in the learned words, and no other.
-- Both commands print the table of that answer, for the file, the text and the lesson that they're
-  given. A lookup's rows are ranked from 1, and each has its word, its lesson and the right label,
-  `complete` or `initials`. Each reading has a row with the first lesson that teaches it.
+- Both commands print the table of that answer, for the file, the text, the lesson and any focus that
+  they're given. A lookup's rows are ranked from 1, and each has its word, its lesson and the right
+  label, `complete` or `initials`. Each reading has a row with the first lesson that teaches it.
 
 **Phrases**
 - A phrase has only words of the dictionary, up to the lesson that's given. The search is given no
@@ -133,7 +150,7 @@ panic. src/rules.stet joins the main proofs, from the lists' rows through the fi
 - `phrase` prints the table of that answer, ranked from 1, with no more rows than the limit. Each row
   has the latest lesson among its words.
 
-Which of the phrases that fit are offered, and in what order, is only tested.
+Which of the phrases that fit are offered, and in what order, is only tested, with a focus or without.
 
 **Word lists**
 - If a listed word's pinyin is accepted, its syllables have just its letters, end at each of its
@@ -170,7 +187,8 @@ Which of the phrases that fit are offered, and in what order, is only tested.
   compared with a model that lists every way to divide the letters. So is that punctuation ends a
   word, and how the characters and punctuation are printed.
 - That a later lesson's words change neither the order of phrases nor a message.
-- That `phrase` takes under a second for 300 letters against 10,000 words, with the usual limit.
+- That `phrase` takes under a second for 300 letters against 10,000 words, with the usual limit,
+  with a focus or without.
 - That no word is offered twice, and no reading is printed twice.
 - How a reading is written with marks, how a table is lined up, the order of a character's readings
   and the words beside them, the messages, the exit codes and reading the command line.
