@@ -119,6 +119,10 @@ row counts from its earliest. If no word of lesson N fits, nothing changes, and 
 These hold for every run that ends without a panic. Only the dictionary's reader is proved never to
 panic. src/rules.stet joins the main proofs, from the lists' rows through the file to the answers.
 
+The rules below share some gaps. It's only tested that the lists' text becomes the right rows, that
+look-alike characters become the plain ones, that readings and phrases are written out correctly, and
+that a command doesn't give up with an error on good input.
+
 **Typed text**
 - Pinyin is read as just the letters, breaks and tones that were written. No apostrophe after a
   letter, and no tone, is dropped or moved. Text is refused only if it has no letters, an unknown
@@ -128,29 +132,29 @@ panic. src/rules.stet joins the main proofs, from the lists' rows through the fi
 **Lookups and readings**
 - A lookup offers every listed word that's learned and fits, by its best division, and no other
   word.
-- A word fits if a syllable ends at each break, and each tone is that of its syllable, or on the r
-  of 儿, that of the syllable before. A tone never applies to a syllable that an earlier break has
-  ended.
-- Words with no initials come first, and a word has none exactly when every letter was typed. Among
-  those, and among the rest, the lesson in focus leads, if there is one. Then words with fewer
-  initials come first. Ties go to the earlier lesson, and then to the earlier position.
+- A word is offered only if one of its syllables ends at each break, and each typed tone is right for
+  its syllable. A tone on the r of 儿 can be that of the syllable before, but never across a break.
+- Complete spellings come before matches by initials, and a word is complete exactly when all its
+  letters were typed. In each of those two parts, the lesson in focus leads, if there is one. Then
+  words with fewer initials come first. Ties go to the earlier lesson, and then to the word's stored
+  position. That positions follow the order of the lists is only tested.
 - A lookup with a focus offers just the same words as one without, each with the same lesson and label.
 - `readings` gives every reading that the character has in the learned words, and no other.
-- Both commands print the table of that answer, for the file, the text, the lesson and any focus that
-  they're given. A lookup's rows are ranked from 1, and each has its word, its lesson and the right
-  label, `complete` or `initials`. Each reading has a row with the first lesson that teaches it.
+- Both commands print their whole answer, and nothing else. A lookup's rows are numbered from 1, and
+  each has its word, its lesson and the right label, `complete` or `initials`. Each reading has a row
+  with the first lesson that teaches it.
 
 **Phrases**
-- A phrase has only words of the dictionary, up to the lesson that's given. The search is given no
-  others.
+- A phrase has only words of the dictionary, up to the lesson that's given.
 - Its syllables account for every letter, and respect every break and tone, just as one word's do in
   a lookup. Punctuation is read as a break. It's labeled `complete` only if no initial stands for a
   syllable.
 - If the letters are spelled out, every phrase that's offered is complete.
-- `phrase` prints the table of that answer, ranked from 1, with no more rows than the limit. Each row
-  has the latest lesson among its words.
+- `phrase` prints a row for each phrase that it offers, numbered from 1, and no more than the limit.
+  Each row has the latest lesson among its words.
 
-Which of the phrases that fit are offered, and in what order, is only tested, with a focus or without.
+It's only tested that `phrase` finds a phrase when one fits, and that it offers the best ones in order,
+with a focus or without.
 
 **Word lists**
 - If a listed word's pinyin is accepted, its syllables have just its letters, end at each of its
@@ -161,14 +165,16 @@ Which of the phrases that fit are offered, and in what order, is only tested, wi
 - Merging repeated rows leaves one for each reading of a word, with its earliest lesson.
 
 **The file**
-- What `build` saves opens again, and holds just the merged rows, each with its characters,
-  reading, lesson and position. No search of it is refused as damaged.
+- The bytes that `build` saves open again, and hold just the merged rows, each with its characters,
+  reading, lesson and position. No search of them is refused as damaged. That nothing else gets into
+  the file isn't proved: with `--out /dev/stdout`, the summary does, and damages it (see REVIEWS.md).
 - `build` never saves a dictionary that has no words.
 - A file is opened only if its magic, its version and its checksum are right.
 - No file, however damaged, makes its reader panic or search forever.
-- Only `build` changes a file. It saves once, to `--out`, after that has passed its check. A build
-  that succeeds has saved, and one whose save succeeds does too. But if the disk fails in the save's
-  last step, the build fails with the new dictionary already in place.
+- Only `build` changes a file. It saves at most once, to `--out`, and first checks what's there. That
+  the check protects a word list is only tested.
+- A build succeeds exactly when its save does. But if the disk fails in the save's last step, the
+  build fails with the new dictionary already in place.
 
 ## What's only tested
 - Splitting a list into rows and cells, finding its columns, that no row or list is passed over,
@@ -177,7 +183,8 @@ Which of the phrases that fit are offered, and in what order, is only tested, wi
 - That a row with an ignored cell left out or split in two is refused, or keeps its own lesson.
 - Which rows are refused, and where run-together pinyin is divided if it has no break. A listed
   word gets the same reading by marks, by digits or by both, if it keeps pinyin's apostrophes, and
-  a digit divides its letters as an apostrophe would.
+  a digit divides its letters as an apostrophe would. A few words, such as `ǹghēng`, are refused
+  with marks unless a space divides them (see REVIEWS.md).
 - That each syllable of src/spellings.txt can be listed and found, and that zh, ch and sh are the
   only initials of two letters. The list itself is taken on trust.
 - That accents, wide letters and look-alike radicals become the plain ones. The pairs in
