@@ -58,3 +58,43 @@ You've already accepted these gaps, and each is still as described:
 - `晚安,wǎnān,1` is stored as wǎ nān, so `wan'an` doesn't find it. Nor does `hao3` find `好,hao,1`.
 
 I didn't try the disk failing in the save's last step, or a power cut.
+
+## 2027-01-09, a second review, of 8bfb3fe
+
+### What I tried
+- 1,000 random sets of lists, of up to about 2,000 rows, written by another CSV writer with any
+  separator and order of columns, notes that look like rows, and mixed ways to write a tone. Each gave
+  the same bytes as the build of 33bc6b4 gave for the plain rows.
+- On those, 7,000 `readings` against a model of my own. In 6,000 phrases of up to 20 words, with
+  many homophones, a small `--limit` gave the start of `--limit 1000`, and taking out the later
+  lessons changed nothing. Without `--focus`, phrases and lookups matched the program of c77ac7a.
+- 10,000 forged dictionaries with a right checksum, through each command that reads one. None panicked.
+- 300 builds killed part of the way, and 100 rounds of eight builds to one file at once. The
+  dictionary was always a whole one.
+- `--out` as a folder, a pipe, a hard link, an open descriptor and the list itself. Closed and full
+  output streams, repeated options, and file names that aren't UTF-8.
+- 500,000 words, 3,000 lists, 16,384 columns, a million blank rows, 200,000 mistakes and 70,000
+  homophones. No command took much over a second.
+- 300 letters against 10,000 words made of s syllables. Words of up to 8 characters took at most
+  0.5 s. Words of 10 to 20 took up to 1.3 s, which is over README.md's second, but no class has such a list.
+
+### Bugs
+I found no new one. The code hasn't changed, so the two above are still open.
+
+### For the owner to decide
+These follow README.md and NOTES.md, and none gives a warning. They're numbered on from those above.
+
+5. **Should a row with the wrong number of cells be refused if its pinyin could have slipped?** Only
+   the lesson is guarded, but English such as man, she, he, you and long is pinyin too. This widens
+   questions 2 and 3, and refusing every row whose cells don't match the header would settle them all.
+   - `lesson,word,english,pinyin` / `1,人,person, man,rén` stores 人 as `man`, and `ren` finds nothing.
+   - `lesson,word,pinyin,english` / `1,你,you`, which lacks its pinyin, stores 你 as `you`.
+   - A row that's appended to a list with no final line break joins the last one. So
+     `word,pinyin,lesson,meaning` / `好,hǎo,1,good很,hěn,1,very` builds without 很.
+6. **Should a word with no vowel make a phrase complete?** m, n, ng and r don't count toward letters
+   being spelled out, but once one is a learned word, it can hide the phrase that was meant.
+   - With 我, 爱 and 你, `phrase` of `woain` gives 我爱你. Once 嗯 `ǹ` is learned, it gives only 我爱嗯.
+   - With 中国 and 人, `zhongguor` gives 中国人. Once 儿 `r` is learned, it gives only 中国儿.
+   - With 你, 吗 and 嗯 `ǹg`, but not yet 忙, `nimang` gives 你吗嗯 as `complete`, and isn't stuck.
+7. **Should the syllable `r` be refused for a character other than 儿 or 兒?** `哪里,nǎr,1`, a slip for
+   哪儿, builds, and `readings` then says that 里 is read `r`.
