@@ -402,6 +402,11 @@ fn expect_mistakes(list: Str, mistakes: [Str]) {
   expect read_file_bytes("class.dict") == before
 }
 
+const mend_short_row = "give it a cell for each column, even an empty one"
+
+const mend_long_row =
+  "remove any extra cell, put quotes around a cell that has a comma, or give each row its own line"
+
 test "a missing cell doesn't teach a word early" with scenarios {
   list = """
     word,pinyin,english,lesson,page
@@ -414,6 +419,30 @@ test "a missing cell doesn't teach a word early" with scenarios {
     "2: the row has 4 cells, but the header has 5, so its lesson is in doubt",
     "5: the row has 6 cells, but the header has 5, so its lesson is in doubt",
   ]))
+}
+
+test "a row with more or fewer cells than its header is a mistake in every list" with scenarios {
+  with_class(() => {
+    before = read_file_bytes("class.dict")
+    write_file(
+      "a.csv",
+      "lesson,word,english,pinyin\n1,人,person, man,rén\n1,我,\"I, me\",wǒ\n1,好,good,hǎo,hào\n",
+    )
+    write_file("b.csv", "word,pinyin,lesson,meaning\n好,hǎo,1,good很,hěn,1,very\n\n是,shì,2,\n")
+    write_file("c.csv", "word,pinyin,lesson\n他,tā,1,\n她,tā,1\n")
+    write_file("d.tsv", "lesson\tword\tpinyin\tenglish\n1\t你\tyou\n1\t吗\tma\t\n")
+    expect run_command("build a.csv b.csv c.csv d.tsv --out class.dict") == CommandResult {
+      exit_code: 2,
+      stderr: "a.csv:2: the row has 5 cells, but the header has 4: {mend_long_row}\n"
+        + "a.csv:4: the row has 5 cells, but the header has 4: {mend_long_row}\n"
+        + "b.csv:2: the row has 7 cells, but the header has 4: {mend_long_row}\n"
+        + "c.csv:2: the row has 4 cells, but the header has 3: {mend_long_row}\n"
+        + "d.tsv:2: the row has 3 cells, but the header has 4: {mend_short_row}\n"
+        + "pinyin: found 5 mistakes, so nothing was written\n",
+    }
+
+    expect read_file_bytes("class.dict") == before
+  })
 }
 
 test "ditto marks don't hide a row that has a mistake of its own" with scenarios {
