@@ -25,6 +25,11 @@ pub fn read_into(edit entries: List<Entry>, text: Str) -> List<Mistake> {
 
   claim every parse_row returned entry { entries.has(entry) }
 
+  // No row is tried, and so none is built, unless it has as many cells as its header.
+  claim before parse_row(cells, columns, _) {
+    any parse_header(header) returned found { found == columns and cells.size == header.size }
+  }
+
   separator = separator_of(text)
   source = as_csv(text, separator)
   var mistakes = List<Mistake>(), reader = csv.reader(source, separator)

@@ -241,12 +241,12 @@ test "no two stray quotes make a row vanish, even one with a mistake of its own"
   }
 }
 
-// What becomes of an ignored cell that holds a number, which could pass for a lesson.
+// What becomes of a cell, where _ stands for what it held.
 table Slip  | cells: List<Text> {
-  in_place  | ["12"]
+  in_place  | ["_"]
   left_out  | []
-  split     | ["12", "000"]
-  split_off | ["12", ""]
+  split     | ["_", "_"]
+  split_off | ["_", ""]
 }
 
 // Every order of these columns.
@@ -257,34 +257,34 @@ fn orders_of(names: [Text]) -> List<List<Text>> {
   })
 }
 
-test "in any order of columns, a row whose cells have slipped is refused or has its own lesson" {
+test "in any order of columns, a row is built only if none of its cells has slipped" {
   slip = each(Slip.all)
   separator = each(Separator.all).text
-  for header in orders_of(["word", "pinyin", "lesson", "page", "unit"]) {
-    cells = header.flat_map(name => match name {
-      "word" => ["好"]
-      "pinyin" => ["hǎo"]
-      "lesson" => ["9"]
-      "page" => slip.cells
-      else => ["1"]
-    })
 
-    text = "{header.join(separator)}\n{cells.join(separator)}\n{separator}\n"
+  // The ignored cells could pass for a lesson and for pinyin.
+  row = Map.of_pairs([
+    ("word", "好"),
+    ("pinyin", "hǎo"),
+    ("lesson", "9"),
+    ("page", "12"),
+    ("english", "man"),
+  ])
+  for header in orders_of(row.map((name, _) => Text(name))) {
+    for slipped in header {
+      cells = header.flat_map(name => {
+        held = row.get(name) else panic("the header has the row's names")
+        (if name == slipped { slip } else { :in_place }).cells.map(cell => cell.replace("_", held))
+      })
 
-    // An ignored column can push along those after it, and one before the lesson casts doubt on it.
-    names = header.join(" ")
-    is_safe = ["word", "pinyin", "lesson"].all(name => comes_before(names, name, "page"))
-      and comes_before(names, "lesson", "unit")
-    if slip == :in_place or is_safe {
-      expect (text, rows_in(text)) == (text, ["好,hǎo,9"])
-    } else {
-      expect (text, lines_refused(text)) == (text, [2])
+      text = "{header.join(separator)}\n{cells.join(separator)}\n{separator}\n"
+      if slip == :in_place {
+        expect (text, rows_in(text)) == (text, ["好,hǎo,9"])
+      } else {
+        counts = "2: the row has {cells.size} cells, but the header has 5"
+        expect (text, mistakes_in(text).map(each => each.starts_with(counts))) == (text, [true])
+      }
     }
   }
-}
-
-fn comes_before(names: Str, first: Str, second: Str) -> Bool {
-  names.cut_text(second).0.contains(first)
 }
 
 test "a comma in a note doesn't change the word's lesson" {
