@@ -29,6 +29,7 @@
 12. Nothing that `phrase` prints, messages included, depends on the words of a later lesson.
 13. With `--focus`, a lookup offers me just the same words as without it.
 14. Without `--focus`, every answer is as it was before there was such an option.
+15. No row is built unless it has as many cells as its header.
 
 ## Other rules
 - `lookup` offers single listed words, and refuses punctuation. There `woshi` finds nothing unless
@@ -74,6 +75,8 @@
   on standard error.
 - A list's cells are set apart by commas, semicolons or tabs, whichever its first row uses to name the
   columns. Spaces around a cell are ignored, and between tabs, so are those around its quotes.
+- A header's columns all count toward its number of cells, even those with no name. A row with another
+  number is one mistake, and anything else that's wrong with it is only named once that's mended.
 - Reading a comma or semicolon list stops at a quote that CSV doesn't allow, so later mistakes aren't
   named. Reading any list stops at a CR with no LF after it, except within CSV's quotes, where that
   counts as a line break.

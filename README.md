@@ -59,17 +59,15 @@ each such row and writes nothing. Nor does it write if the lists have no words b
   `"1,000"`, or a line break. A cell that has both is a mistake, named by its row's first line, since
   that's how stray quotes, such as ditto marks, take in other rows. An honest note with both is
   refused too: put it on one line, or use other punctuation in it.
-- Stray quotes can also end one row and begin the next, which joins them into one long row. So a row
-  of several lines is a mistake if it has more cells than the header, and three or more are on its
-  later lines. Joined rows that are shorter than that, or a row that's joined to the header, look
-  just like a cell of two lines, and are taken for one.
+- Stray quotes can also end one row and begin the next, which joins them into one. If that has the
+  header's number of cells, or a row is joined to the header, it looks just like a cell of two lines,
+  and is taken for one.
 - In a tab-separated list, every line is a row and every tab ends a cell. Quotes are plain text,
   except that a pair around a whole cell is taken off. So a cell can't have several lines.
-- If an ignored column comes before `lesson`, a row with more or fewer cells than the header is a
-  mistake. In other lists, rows can be short or long, and their cells are counted from the left.
-  Blank rows are always skipped.
+- A row with more or fewer cells than the header is a mistake, even if the extra cells are empty. The
+  message gives both counts, and says how to mend it. Blank rows are always skipped.
 - A row that has the header's number of cells is taken as it stands, even if they have slipped. So
-  one that has a stray comma and also lacks a cell can get the wrong lesson.
+  one that has a stray comma and also lacks a cell can get the wrong lesson or pinyin.
 
 ## Typing
 - Type each syllable in full or by its initial, which is its first letter, or zh, ch or sh. So
@@ -160,6 +158,7 @@ with a focus or without.
 - If a listed word's pinyin is accepted, its syllables have just its letters, end at each of its
   breaks, and have just its tones. A tone from 1 to 4 on the r of 儿 goes to the syllable before. So
   typing a word as it was listed spells it completely.
+- No row is built unless it has as many cells as its header.
 - A row that's accepted has the word, the reading and the lesson of its cells. If one is refused,
   the build saves nothing.
 - Merging repeated rows leaves one for each reading of a word, with its earliest lesson.
@@ -180,7 +179,6 @@ with a focus or without.
 - Splitting a list into rows and cells, finding its columns, that no row or list is passed over,
   and that positions follow the order of the lists. The first of two equal rows is the one that's
   kept. Stray quotes don't hide a row, even one with a mistake of its own, within the limits above.
-- That a row with an ignored cell left out or split in two is refused, or keeps its own lesson.
 - Which rows are refused, and where run-together pinyin is divided if it has no break. A listed
   word gets the same reading by marks, by digits or by both, if it keeps pinyin's apostrophes, and
   a digit divides its letters as an apostrophe would. A few words, such as `ǹghēng`, are refused

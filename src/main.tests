@@ -416,8 +416,8 @@ test "a missing cell doesn't teach a word early" with scenarios {
     千,qiān,thousand,7,30,new
     """
   with_class(() => expect_mistakes(list, [
-    "2: the row has 4 cells, but the header has 5, so its lesson is in doubt",
-    "5: the row has 6 cells, but the header has 5, so its lesson is in doubt",
+    "2: the row has 4 cells, but the header has 5: {mend_short_row}",
+    "5: the row has 6 cells, but the header has 5: {mend_long_row}",
   ]))
 }
 
@@ -520,9 +520,16 @@ const copied_list = """
   戶口,hùkǒu,3,traditional
   """
 
+test "a row can't leave out its note, or have a comma in it without quotes" with scenarios {
+  with_class(() => expect_mistakes(copied_list, [
+    "4: the row has 3 cells, but the header has 4: {mend_short_row}",
+    "5: the row has 5 cells, but the header has 4: {mend_long_row}",
+  ]))
+}
+
 test "the radical U+2F3E counts as 户, in lists and in readings, and 戶 stays 戶" with scenarios {
   with_class(() => {
-    write_file("words.csv", copied_list)
+    write_file("words.csv", copied_list.replace("èr4,1", "èr4,1,").replace("Chinese,", "Chinese:"))
     write_file("next.csv", "word,pinyin,lesson\n")
     expect run_command("build words.csv next.csv --out class.dict")
       == printed("wrote 6 words in 344 bytes\n")

@@ -35,6 +35,10 @@ pub fn read_into(edit entries: List<Entry>, text: Str) -> List<Mistake> {
   var mistakes = List<Mistake>(), reader = csv.reader(source, separator)
   var columns: Columns? = none
   loop {
+    invariant if columns is some(known) {
+      any parse_header(header) returned found { found == known and known.count == header.size }
+    }
+
     has_row = reader.next() catch e {
       return mistakes + [Mistake { line: e.line, message: "{e.kind.message()}" }]
     }
@@ -43,7 +47,15 @@ pub fn read_into(edit entries: List<Entry>, text: Str) -> List<Mistake> {
     cells = cells_of(reader.row, separator)
     if is_blank(cells) { continue }
 
-    if may_hide_row(reader.row, separator, columns) {
+    // Once a cell is left out or split, any other can pass for the pinyin or the lesson.
+    if columns is some(known) and cells.size != known.count {
+      sizes = "{cells.size.with_noun("cell", "cells")}, but the header has {known.count}"
+      message = "the row has {sizes}: {how_to_mend(reader.row, separator, known)}"
+      mistakes.push(Mistake { line: reader.line, message })
+      continue
+    }
+
+    if may_hide_row(reader.row, separator) {
       advice = "remove any stray quote, or put the note on one line"
       message = "a cell's quotes may take in another row: {advice}"
       mistakes.push(Mistake { line: reader.line, message })
@@ -106,14 +118,23 @@ fn is_blank(cells: [Text]) -> Bool { cells.all(cell => cell.is_empty()) }
 
 // Two stray quotes, such as ditto marks, make one cell of all that's between them. An honest note
 // can look just the same, so it's refused too.
-fn may_hide_row(row: [Text], separator: csv.Separator, columns: Columns?) -> Bool {
-  if row.any(cell => has_line_break(cell) and cell.has(separator)) { return true }
+fn may_hide_row(row: [Text], separator: csv.Separator) -> Bool {
+  row.any(cell => has_line_break(cell) and cell.has(separator))
+}
 
-  // Quotes that end one row and begin the next take in no separator. They leave a row that's too
-  // long, with a line after the break that has the three cells of another.
-  columns is some(known)
-    and row.size > known.count
-    and row[..row.size - 2].any(cell => has_line_break(cell))
+// Advice for a row that has more or fewer cells than its header.
+fn how_to_mend(row: [Text], separator: csv.Separator, columns: Columns) -> Text {
+  if row.any(cell => has_line_break(cell)) {
+    return "remove any stray quote, and give each row one cell for each column"
+  }
+
+  if row.size < columns.count { return "give it a cell for each column, even an empty one" }
+  if separator == '\t' {
+    return "remove any extra cell or tab, or give each row its own line"
+  }
+
+  name = if separator == ',' { "comma" } else { "semicolon" }
+  "remove any extra cell, put quotes around a cell that has a {name}, or give each row its own line"
 }
 
 fn has_line_break(cell: Str) -> Bool { cell.has('\n') or cell.has('\r') }
@@ -145,11 +166,6 @@ fn parse_row(cells: [Text], columns: Columns, position: u32) -> Entry {
       and result.position == position
   }
 
-  if cells.size != columns.count and columns.can_lesson_slip() {
-    sizes = "{cells.size.with_noun("cell", "cells")}, but the header has {columns.count}"
-    fail BadRow { message: "the row has {sizes}, so its lesson is in doubt" }
-  }
-
   word = required_cell(cells, columns.word, "word")
   characters = parse_word(word)
   reading = parse_pinyin(required_cell(cells, columns.pinyin, "pinyin"))
@@ -163,15 +179,9 @@ fn parse_row(cells: [Text], columns: Columns, position: u32) -> Entry {
   Entry { characters, reading, lesson, position }
 }
 
-// An ignored cell that's left out, or split as 1,000 is, moves the later cells along. A word or its
-// pinyin can't be mistaken for another column's cell, but a lesson can.
-fn Columns.can_lesson_slip(self) -> Bool {
-  @lesson > [@word, @pinyin].count(column => column < @lesson)
-}
-
 fn required_cell(cells: [Text], column: Int, name: Str) -> Str {
-  if cells.get(column) is some(cell) and not cell.is_empty() { return cell }
-  fail BadRow { message: "the {name} is missing" }
+  if cells[column].is_empty() { fail BadRow { message: "the {name} is missing" } }
+  cells[column]
 }
 
 fn parse_word(word: Str) -> List<Char> {

@@ -35,6 +35,9 @@ test "positions go on from one list to the next" {
   expect entries.map(entry => entry.position) == [0, 1, 2, 3]
 }
 
+const mend_short_row = "give it a cell for each column, even an empty one"
+const mend_joined_rows = "remove any stray quote, and give each row one cell for each column"
+
 test "every bad row is reported with its line" {
   text = """
     word,pinyin,lesson
@@ -46,8 +49,9 @@ test "every bad row is reported with its line" {
     好,hao7,1
     好,hǎo,-1
     好,hǎo,4294967296
-    好,hǎo
+    好,hǎo,
     ,hǎo,1
+    好,hǎo
     好,"hǎo,1
     """
   expect mistakes_in(text) == [
@@ -59,7 +63,8 @@ test "every bad row is reported with its line" {
     "9: the lesson \"4294967296\" isn't a whole number from 0 to 4294967295",
     "10: the lesson is missing",
     "11: the word is missing",
-    "12: a quote isn't closed",
+    "12: the row has 2 cells, but the header has 3: {mend_short_row}",
+    "13: a quote isn't closed",
   ]
 }
 
@@ -139,16 +144,20 @@ test "a stray quote doesn't take the rows after it into its cell" {
 }
 
 test "a ditto mark that ends a row, and one that begins the next, don't join them" {
-  expect mistakes_in("lesson,word,pinyin,note\n1,好,hǎo,\"\n\",妈,mā,mother\n") == ["2: {hidden}"]
-  expect mistakes_in("word,pinyin,lesson,note\n好,hǎo,1,\"\n\",hào,6\n") == ["2: {hidden}"]
+  expect mistakes_in("lesson,word,pinyin,note\n1,好,hǎo,\"\n\",妈,mā,mother\n")
+    == ["2: the row has 7 cells, but the header has 4: {mend_joined_rows}"]
+  expect mistakes_in("word,pinyin,lesson,note\n好,hǎo,1,\"\n\",hào,6\n")
+    == ["2: the row has 6 cells, but the header has 4: {mend_joined_rows}"]
 }
 
-test "a note can have a line break in a long row, if what follows is too short to be a row" {
+test "a note can have a line break, but only in a row that has the header's number of cells" {
   text = each(
-    "word,pinyin,lesson,note\n好,hǎo,1,\"good\nwell\",nzuri\n\"\n\",,,,\n",
+    "word,pinyin,lesson,note,swahili\n好,hǎo,1,\"good\nwell\",nzuri\n\"\n\",,,,,\n",
     "word,pinyin,lesson,note,page,unit\n好,hǎo,1,\"good\nwell\",12,3\n",
   )
   expect rows_in(text) == ["好,hǎo,1"]
+  expect mistakes_in("word,pinyin,lesson,note\n好,hǎo,1,\"good{each("", ",")}\nwell\",nzuri\n")
+    == ["2: the row has 5 cells, but the header has 4: {mend_joined_rows}"]
 }
 
 test "a note can have a line break or the list's separator, but not both" {
@@ -288,18 +297,32 @@ test "in any order of columns, a row is built only if none of its cells has slip
 }
 
 test "a comma in a note doesn't change the word's lesson" {
-  unclear = "the row has 5 cells, but the header has 4, so its lesson is in doubt"
-  expect mistakes_in("word,pinyin,english,lesson\n千,qiān,1,000,7\n") == ["2: {unclear}"]
-  expect mistakes_in("word,pinyin,english,lesson\n千,qiān,thousand,7,elfu\n") == ["2: {unclear}"]
+  row = each("千,qiān,1,000,7", "千,qiān,thousand,7,elfu")
+  expect lines_refused("word,pinyin,english,lesson\n{row}\n") == [2]
+  expect rows_in("word,pinyin,english,lesson,page\n千,qiān,\"1,000\",7,12\n") == ["千,qiān,7"]
 }
 
-test "a row can have more cells than the first, if its lesson isn't in doubt" {
-  text = each(
-    "word,pinyin,lesson\n千,qiān,7,12\n",
-    "word,pinyin,lesson,english\n千,qiān,7,1,000\n",
-    "word,pinyin,english,lesson,page\n千,qiān,\"1,000\",7,12\n",
+test "a long row is a mistake, with advice that suits the list's separator" {
+  (separator, advice) = each(
+    (",", "remove any extra cell, put quotes around a cell that has a comma"),
+    (";", "remove any extra cell, put quotes around a cell that has a semicolon"),
+    ("\t", "remove any extra cell or tab"),
   )
-  expect rows_in(text) == ["千,qiān,7"]
+  (text, size) = each(
+    ("word,pinyin,lesson\n千,qiān,7,12\n", 4),
+    ("word,pinyin,lesson\n千,qiān,7,", 4),
+    ("word,pinyin,lesson,english\n千,qiān,7,1,000\n", 5),
+    ("lesson,word,pinyin\n1,好,hǎo,hào\n", 4),
+  )
+  counts = "the row has {size} cells, but the header has {size - 1}"
+  expect mistakes_in(text.replace(",", separator))
+    == ["2: {counts}: {advice}, or give each row its own line"]
+}
+
+test "a header's unnamed columns count, and a blank row can have any number of cells" {
+  expect rows_in("word,pinyin,lesson,\n,\n好,hǎo,1,\n, ,,,,\n") == ["好,hǎo,1"]
+  expect mistakes_in("word,pinyin,lesson,\n好,hǎo,1\n")
+    == ["2: the row has 3 cells, but the header has 4: {mend_short_row}"]
 }
 
 test "a list's notes can have more commas than it has tabs" {
@@ -333,7 +356,7 @@ test "other separators in an ignored column don't change how a list is read" (
 }
 
 test "between tabs, only a pair of quotes around a whole cell is taken off" {
-  header = "word\tpinyin\tlesson\tnote\n"
+  header = "word\tpinyin\tlesson\n"
   expect rows_in("\u{feff}\"\"\n{header}\" 好 \"\t \"hǎo\" \t\"1\"\n\"\"\t\"\"\n") == ["好,hǎo,1"]
   word = each("\"", "\"好", "好\"", "\"\"好\"\"", "\"好\"好")
   expect lines_refused("{header}{word}\thǎo\t1\n") == [2]
