@@ -275,6 +275,51 @@ test "the words of a later lesson change nothing that a phrase prints" with scen
   })
 }
 
+const beginners_words = """
+  word,pinyin,lesson
+  我,wǒ,1
+  爱,ài,1
+  你,nǐ,1
+  去,qù,1
+  哪,nǎ,1
+  人,rén,1
+  好,hǎo3,1
+  先,xiān,1
+  西安,xī'an1,2
+  嗯,ǹ,3
+  哪儿,nǎr,3
+  """
+
+fn with_beginners(scene: fn()) {
+  scenarios.run(main, autostart: false, files: [("words.csv", beginners_words.bytes)], () => {
+    expect run_command("build words.csv --out class.dict").exit_code == 0
+    scene()
+  })
+}
+
+test "a word with the r of 儿 that isn't learned yet doesn't turn into initials" with scenarios {
+  with_beginners(() => {
+    expect run_command(`phrase class.dict "ni qu nar" --lesson 2`) == stuck(2, "nar")
+    expect run_command(`phrase class.dict "ni qu nar" --lesson 3`)
+      == printed("1  你去哪儿  nǐ qù nǎr  lesson 3  complete\n")
+    expect run_command(`phrase class.dict "ni qu na'r" --lesson 2`) == printed(
+      "1  你去哪人    nǐ qù nǎ rén     lesson 1  initials\n"
+        + "2  你去你爱人  nǐ qù nǐ ài rén  lesson 1  initials\n"
+        + "3  你去哪爱人  nǐ qù nǎ ài rén  lesson 1  initials\n"
+    )
+  })
+}
+
+test "learning 嗯 doesn't take away the phrases that have n as an initial" with scenarios {
+  with_beginners(() => {
+    expect run_command("phrase class.dict woain --lesson 3") == printed(
+      "1  我爱嗯  wǒ ài ǹ   lesson 3  complete\n"
+        + "2  我爱你  wǒ ài nǐ  lesson 1  initials\n"
+        + "3  我爱哪  wǒ ài nǎ  lesson 1  initials\n"
+    )
+  })
+}
+
 const practice_words = """
   word,pinyin,lesson
   我,wǒ,1
