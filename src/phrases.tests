@@ -171,7 +171,8 @@ const full_syllables: Set<Text> = Set.of(
 
 fn model_is_spelled_out(keys: [Key]) -> Bool {
   for end in 1..=keys.size {
-    if full_syllables.has(letters_of(keys[..end]))
+    piece = letters_of(keys[..end])
+    if (full_syllables.has(piece) or full_syllables.has(piece.trim_suffix("r")))
         and keys[..end - 1].all(key => key.after == "")
         and model_is_spelled_out(keys[end..]) {
       return true
@@ -184,9 +185,7 @@ fn model_is_spelled_out(keys: [Key]) -> Bool {
 // Returns a line for each phrase, with no limit, or else one that says where it's stuck.
 fn model(rows: [Row], lesson: Int, keys: [Key], focus: Int?) -> List<Text> {
   var ways = model_ways(rows, lesson, keys)
-  if model_is_spelled_out(keys) or ways.any(way => way.initials == 0) {
-    ways.retain(way => way.initials == 0)
-  }
+  if model_is_spelled_out(keys) { ways.retain(way => way.initials == 0) }
 
   if ways.is_empty() {
     spelled = List
@@ -258,6 +257,10 @@ fn entries_in(rows: [Row]) -> List<Entry> {
   words.without_repeats(entries_of(lines.map(line => line[..])))
 }
 
+fn sentence_of(keys: [Key]) -> Sentence {
+  sentences.parse(keys.map(key => key.letter + key.after).join(""))
+}
+
 fn line_of(phrase: Phrase, sentence: Sentence) -> Text {
   ranks = phrase.words.map(word => (word.entry.lesson, word.entry.position))
   "{phrase.text(sentence)} {ranks} {phrase.lesson()} {phrase.initials}"
@@ -272,7 +275,7 @@ fn expect_drawn_phrases_agree(seed: u64, has_focus: Bool) {
     focus: Int? = if has_focus { rng.below(4) } else { none }
     expected = model(rows, lesson, keys, focus)
     learned = learned_words(entries_in(rows).reversed(), u32(lesson), focus.map(each => u32(each)))
-    sentence = sentences.parse(keys.map(key => key.letter + key.after).join(""))
+    sentence = sentence_of(keys)
     for limit in [1, 2, 5, 1000] {
       match compose(learned, sentence, limit) {
         :stuck(at) => expect expected == ["stuck at {at}"]
@@ -293,4 +296,29 @@ test "phrases agree with a model, at any limit" (seed: u64) {
 test "phrases with a focus agree with the model, at any limit" (seed: u64) {
   set_time_limit(120s)
   expect_drawn_phrases_agree(seed, has_focus: true)
+}
+
+test "learning more words never takes a phrase away, except through the limit" (seed: u64) {
+  set_time_limit(120s)
+  var rng = random.new(seed)
+  for _ in 0..20 {
+    rows = draw_class(edit rng)
+    entries = entries_in(rows)
+    sentence = sentence_of(draw_keys(edit rng, rows))
+    focus = u32(rng.below(5))
+    var earlier = Set<(Text, List<Syllable>)>()
+    for lesson in 0..=3 {
+      var offered = Set<(Text, List<Syllable>)>()
+      answer = compose(learned_words(entries, u32(lesson), focus), sentence, 1000)
+      if answer is :offered(phrases, has_more) {
+        if has_more { break }
+        for phrase in phrases {
+          offered.add((phrase.text(sentence).replace("，", ""), phrase.reading()))
+        }
+      }
+
+      expect earlier.difference(offered).map(lost => lost.0) == []
+      earlier = offered
+    }
+  }
 }

@@ -205,8 +205,17 @@ pub spec fn is_spelled_out_from(typed: [Letter], start: Int) -> Bool {
   decreases typed.size - start
 
   start == typed.size or any end in start + 1..=typed.size {
-    start >= 0 and is_full_syllable(typed[start..end]) and is_spelled_out_from(typed, end)
+    start >= 0 and is_spoken_syllable(typed[start..end]) and is_spelled_out_from(typed, end)
   }
+}
+
+// A full syllable may end in one r of 儿, with no break before it.
+spec fn is_spoken_syllable(piece: [Letter]) -> Bool {
+  is_full_syllable(piece)
+    or (piece.size >= 2
+      and piece[piece.size - 1].ascii == 'r'
+      and not piece[piece.size - 2].ends_syllable
+      and is_full_syllable(piece[..piece.size - 1]))
 }
 
 spec fn is_full_syllable(piece: [Letter]) -> Bool {
