@@ -30,6 +30,7 @@
 13. With `--focus`, a lookup offers me just the same words as without it.
 14. Without `--focus`, every answer is as it was before there was such an option.
 15. No row is built unless it has as many cells as its header.
+16. Learning more words never takes away a phrase that I was offered, except through `--limit`.
 
 ## Other rules
 - `lookup` offers single listed words, and refuses punctuation. There `woshi` finds nothing unless
@@ -40,7 +41,8 @@
   stops, and so a mistake. Any other punctuation, such as `、`, is a mistake too.
 - Punctuation isn't one of a phrase's characters. So 南，安安南，南 and 南安，安南，南, which both fit
   `nan,anan,n`, count as one phrase, which is punctuated by the way that ranks best. If two ways have
-  the same words and as many initials, the one whose earlier word takes more letters wins.
+  the same words and as many initials, the one whose earlier word takes more letters wins. So
+  learning a word can move such a phrase's punctuation.
 - A tone digit is still a break when `phrase` decides whether letters are spelled out, so `ha3o` is
   and `h3ao` isn't.
 - `stuck at` writes ü as u after j, q, x and y, as pinyin does.

@@ -90,9 +90,11 @@ one word with all their syllables would. So a break ends a syllable, but needn't
 - Each of `,.?!` and `，。？！` is a break that also ends a word. It's printed among the characters, in
   its Chinese form. It needs a letter since the start, and since the last punctuation.
 - Letters are *spelled out* if they can all be cut into Mandarin syllables, learned or not, with none
-  across a break. Tones don't matter for this, and m, n, ng, hm, hng and r don't count. If the whole
-  text is spelled out, or a complete phrase fits, only complete phrases are offered. Otherwise
-  initials can stand anywhere. So `wan` can't mean 我爱你, but `w'a'n` can.
+  across a break. Tones don't matter for this. A syllable may end in one r of 儿, if no break or digit
+  comes before that r. Alone, m, n, ng, hm, hng and r don't count.
+- If the whole text is spelled out, only complete phrases are offered. Otherwise initials can stand
+  anywhere, even if a complete phrase fits. So `wan` can't mean 我爱你, but `w'a'n` can. Likewise
+  `zhongguor` can't mean 中国人 in a phrase, but `zhongguo'r` can.
 - The fewest initials come first, and then the fewest words. Then the first word that differs decides,
   by its lesson and then by the order of the lists.
 - The same characters with the same reading are offered once, by the words that rank best. A phrase's
@@ -187,10 +189,11 @@ with a focus or without.
   only initials of two letters. The list itself is taken on trust.
 - That accents, wide letters and look-alike radicals become the plain ones. The pairs in
   src/radicals.txt are taken on trust.
-- That the phrases offered are the best ones, in order and once each, that a complete one rules out
-  initials, that "more phrases fit" is said just when they do, and where `stuck at` points. These are
-  compared with a model that lists every way to divide the letters. So is that punctuation ends a
-  word, and how the characters and punctuation are printed.
+- That the phrases offered are the best ones, in order and once each, that initials are offered when
+  the letters aren't spelled out, that "more phrases fit" is said just when they do, and where
+  `stuck at` points. These are compared with a model that lists every way to divide the letters. So is
+  that punctuation ends a word, and how the characters and punctuation are printed.
+- That learning more words never takes a phrase away, except through `--limit`.
 - That a later lesson's words change neither the order of phrases nor a message.
 - That `phrase` takes under a second for 300 letters against 10,000 words, with the usual limit,
   with a focus or without.

@@ -54,13 +54,16 @@ pub fn compose(learned: [Entry], sentence: Sentence, limit: Limit) -> Answer {
   is_in_full = spans.spelled_in_full(sentence, candidates)
   is_spelled_out = syllables.spelled_out_from(sentence.letters)
   has_complete = is_in_full[Place { at: sentence.letters.size }.index()]
-  if is_spelled_out[0] and not has_complete { return :stuck(stuck_at(is_in_full, is_spelled_out)) }
 
-  best = ranking.best(sentence, candidates, count, index => is_in_full[index] or not has_complete)
+  // Only the letters decide this, so that learning a word can't take a phrase away.
+  allows_initials = not is_spelled_out[0]
+  if not (allows_initials or has_complete) { return :stuck(stuck_at(is_in_full, is_spelled_out)) }
+
+  best = ranking.best(sentence, candidates, count, index => allows_initials or is_in_full[index])
   if best.is_empty() { return :stuck(stuck_at(is_in_full, is_spelled_out)) }
 
   var phrases = best.map(found => phrase_of(found, candidates))
-  if has_complete { phrases.retain(phrase => phrase.initials == 0) }
+  if not allows_initials { phrases.retain(phrase => phrase.initials == 0) }
   has_more = phrases.size > limit
   phrases.truncate(limit)
   :offered(phrases, has_more)

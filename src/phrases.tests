@@ -27,10 +27,18 @@ test "letters that are spelled out never stand for initials" {
   expect answer_for(rows, "wan,w") == "我爱你，我"
 }
 
-test "a complete phrase rules out initials, even if the letters aren't spelled out" {
-  rows = ["哪儿,nǎr,1", "那,nà,1", "入,rù,1"]
-  expect answer_for(rows, "nar", limit: 1) == "哪儿"
-  expect answer_for(rows, "nar4") == "那入"
+test "a syllable that ends in the r of 儿 is spelled out, unless a break or a digit comes first" {
+  rows = ["哪儿,nǎr,1", "那,nà,1", "入,rù,1", "中国,Zhōngguó,1", "人,rén,1"]
+  expect answer_for(rows, "nar") == "哪儿"
+  expect answer_for(rows, each("nar4", "zhongguor")) == "stuck at 0"
+  expect answer_for(rows, "na'r4") == "那入"
+  expect answer_for(rows, each("zhongguo'r2", "zhongguo2r2")) == "中国人"
+}
+
+test "a complete phrase doesn't rule out initials, if the letters aren't spelled out" {
+  rows = ["哪儿,nǎr,1", "哪,nǎ,1", "人,rén,1"]
+  expect answer_for(rows, "na3r") == "哪儿 哪人"
+  expect answer_for(rows, "na3r", limit: 1) == "哪儿 ..."
 }
 
 test "a break needn't end a word, but punctuation does" {
@@ -42,7 +50,8 @@ test "a break needn't end a word, but punctuation does" {
 test "a tone on the r of 儿 reaches the word before, but not across a break" {
   rows = ["那,nà,1", "哪,nǎ,1", "儿,r,1"]
   expect answer_for(rows, "nar3") == "哪儿"
-  expect answer_for(rows, each("na'r3", "na,r3", "nar2")) == "stuck at 2"
+  expect answer_for(rows, each("na'r3", "na,r3")) == "stuck at 2"
+  expect answer_for(rows, "nar2") == "stuck at 0"
   expect answer_for(rows, "narr3") == "stuck at 3"
 }
 

@@ -142,7 +142,8 @@ fn tone_of(piece: [Letter]) -> Tone {
 }
 
 // Says, for each position up to the end, whether the letters from there on are spelled out: they
-// can all be cut into syllables that have a vowel, with none across a break. Tones are ignored.
+// can all be cut into syllables that have a vowel, with none across a break. Each may end in the r
+// of 儿. Tones are ignored.
 pub fn spelled_out_from(typed: [Letter]) -> List<Bool> {
   claim result.size == typed.size + 1
   claim every start in 0..=typed.size { result[start] == is_spelled_out_from(typed, start) }
@@ -154,9 +155,9 @@ pub fn spelled_out_from(typed: [Letter]) -> List<Bool> {
       is_spelled_out[at] == (at >= start and is_spelled_out_from(typed, at))
     }
 
-    for end in start + 1..min(start + max_spelling_size, typed.size) + 1 {
+    for end in start + 1..min(start + max_spelling_size + 1, typed.size) + 1 {
       invariant is_spelled_out[start] == any cut in start + 1..end {
-        is_full_syllable(typed[start..cut]) and is_spelled_out_from(typed, cut)
+        is_spoken_syllable(typed[start..cut]) and is_spelled_out_from(typed, cut)
       }
 
       if is_spelled_out[end] and spells_syllable(typed[start..end]) { is_spelled_out[start] = true }
@@ -166,12 +167,19 @@ pub fn spelled_out_from(typed: [Letter]) -> List<Bool> {
   is_spelled_out
 }
 
-// The interjections that have no vowel don't count, and nor does the r of 儿.
+// One r of 儿 can end a syllable, but doesn't count alone. Nor do the interjections with no vowel.
 fn spells_syllable(piece: [Letter]) -> Bool {
-  require 1 <= piece.size <= max_spelling_size
-  claim result == is_full_syllable(piece)
+  require 1 <= piece.size <= max_spelling_size + 1
+  claim result == is_spoken_syllable(piece)
 
-  piece[..piece.size - 1].all(letter => not letter.ends_syllable)
+  before_last = piece[..piece.size - 1]
+  before_last.all(letter => not letter.ends_syllable)
+    and (spells_with_vowel(piece)
+      or (piece[piece.size - 1].ascii == 'r' and spells_with_vowel(before_last)))
+}
+
+fn spells_with_vowel(piece: [Letter]) -> Bool {
+  piece.size <= max_spelling_size
     and piece.any(letter => vowels.has(letter.ascii))
     and spellings.has(piece.map(letter => letter.ascii))
 }

@@ -184,7 +184,7 @@ fn is_spelled_out(text: Str) -> Bool { spelled_out_from(letters.parse(text))[0] 
 
 test "letters are spelled out if any cut makes syllables of them all, whatever their tones" {
   expect is_spelled_out(each("wohenmang", "wan", "dangu", "zhuang", "nv'e", "xīǎn", "ha3o"))
-  expect not is_spelled_out(each("wohenm", "w'a'n", "zh", "ma'ng", "h3ao", "nar", "lue'i"))
+  expect not is_spelled_out(each("wohenm", "w'a'n", "zh", "ma'ng", "h3ao", "na3r", "lue'i"))
 }
 
 test "a syllable that's spelled out can end in one r, if no break or digit comes before it" {
@@ -199,7 +199,7 @@ test "a syllable that's spelled out can end in one r, if no break or digit comes
     }
   }
 
-  expect is_spelled_out(each("nǎr", "nař", "err"))
+  expect is_spelled_out(each("nar", "nǎr", "nař", "err"))
   expect not is_spelled_out(each("narr", "rna", "nar'r"))
 }
 

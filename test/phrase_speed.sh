@@ -46,3 +46,7 @@ expect_quick sh initials
 build_from 'na nan an xi xian'
 expect_quick nanxiannan complete
 expect_quick nanxiannnx initials
+
+# A complete phrase fits, but initials can stand anywhere too, as the letters aren't spelled out.
+build_from 'na nan an xi xian n'
+expect_quick nanxiannnn complete
