@@ -320,6 +320,30 @@ test "learning 嗯 doesn't take away the phrases that have n as an initial" with
   })
 }
 
+test "two letters with tone marks never fit the same syllable" with scenarios {
+  with_beginners(() => {
+    for typed in ["xīān", "xīān1", "xi1an1"] {
+      expect run_command("lookup class.dict {typed} --lesson 2")
+        == printed("1  西安  xī ān  lesson 2  complete\n")
+    }
+
+    for typed in ["xiān", "xīan"] {
+      expect run_command("lookup class.dict {typed} --lesson 2")
+        == printed("1  先    xiān   lesson 1  complete\n2  西安  xī ān  lesson 2  complete\n")
+    }
+
+    expect run_command("lookup class.dict hǎǒ --lesson 2")
+      == CommandResult { exit_code: 1, stderr: "pinyin: no word up to lesson 2 fits hǎǒ\n" }
+    expect run_command("phrase class.dict hǎǒ --lesson 2") == stuck(2, "hao")
+    expect run_command("lookup class.dict nǎř --lesson 3")
+      == printed("1  哪儿  nǎr  lesson 3  complete\n")
+    expect run_command(`phrase class.dict "hǎo3, wǒ xiān qù xīān" --lesson 2`) == printed(
+      "1  好，我先去西安    hǎo wǒ xiān qù xī ān   lesson 2  complete\n"
+        + "2  好，我西安去西安  hǎo wǒ xī ān qù xī ān  lesson 2  complete\n"
+    )
+  })
+}
+
 const practice_words = """
   word,pinyin,lesson
   我,wǒ,1
