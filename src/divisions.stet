@@ -140,6 +140,7 @@ spec fn stands_for(piece: [Letter], syllable: Syllable, carried: Tone?) -> Bool 
   spelling = syllable.spelling
   1 <= piece.size <= spelling.size
     and (piece.size == spelling.size or piece.size == 1 or (piece.size == 2 and spelling[1] == 'h'))
+    and piece.count(letter => letter.has_mark) <= 1
     and every at in 0..piece.size {
       piece[at].ascii == spelling[at]
         and (piece[at].tone is none or piece[at].tone == syllable.tone or piece[at].tone == carried)
@@ -175,6 +176,16 @@ pub proof fn breaks_are_kept(typed: [Letter], end: Int, reading: [Syllable], ini
   if cut > 0 {
     breaks_are_kept(typed, cut, reading[..reading.size - 1], initials - cost(end - cut, last))
   }
+}
+
+// Letters with n tone marks never give a word of fewer than n syllables.
+pub proof fn marks_are_kept(typed: [Letter], end: Int, reading: [Syllable], initials: Int) {
+  require divides(typed, end, reading, initials), end <= typed.size
+  claim typed[..end].count(letter => letter.has_mark) <= reading.size
+
+  last = reading.last() else return
+  cut = last_cut(typed, end, reading, initials)
+  marks_are_kept(typed, cut, reading[..reading.size - 1], initials - cost(end - cut, last))
 }
 
 // A word that lacks a typed tone is never a match.

@@ -49,7 +49,19 @@ fn model_endings(part: samples.Part) -> List<Text> {
 
   var endings = plain.flat_map(ending => ["r", "r'", "r5"].map(r => ending + r))
   endings.push("r{part.pitch}")
+  if part.pitch != 5 { endings.push("r{samples.mark_of(part.pitch)}") }
   endings
+}
+
+// Returns what follows these letters, if the text begins with them. One may have the pitch's mark.
+fn model_rest(typed: Str, form: Str, pitch: Pitch) -> Str? {
+  mark = samples.mark_of(pitch)
+  for at in 1..=form.size {
+    if not typed.starts_with(form[..at]) { return none }
+    if typed[at..].strip_prefix(mark) is some(rest) { return rest.strip_prefix(form[at..]) }
+  }
+
+  typed[form.size..]
 }
 
 // Returns the number of initials in each way that the text can be typed for these parts.
@@ -62,8 +74,9 @@ fn model_divisions(typed: Str, parts: [samples.Part]) -> List<Int> {
 
   var counts = List<Int>()
   for (form, cost) in forms {
+    after = model_rest(typed, form, part.pitch) else continue
     for ending in model_endings(part) {
-      if typed.strip_prefix(form + ending) is some(rest) {
+      if after.strip_prefix(ending) is some(rest) {
         counts.extend(model_divisions(rest, parts[1..]).map(count => count + cost))
       }
     }
@@ -184,6 +197,19 @@ test "every short query with an r agrees with the model, whichever r it is" {
   }
 
   expect_short_queries_agree(parts, ["e", "e'", "e3", "r", "r3", "r4", "r5"])
+}
+
+test "every short query with marks agrees with the model, whichever letters have them" {
+  var parts = List<samples.Part>()
+  for sound in [samples.Sound.a, :an, :n, :na, :xi, :xian, :zha] {
+    for has_r in [false, true] {
+      parts.push(samples.Part { glyph: 0, sound, pitch: 3, has_r })
+    }
+  }
+
+  mark = samples.mark_of(3)
+  marked = ["a", "n", "xi", "z", "h", "r"].map(key => "{key}{mark}")
+  expect_short_queries_agree(parts, marked.map(key => key[..]) + ["a", "n", "n3"])
 }
 
 // The claims take the list of spellings as it is, and the model has only a few of them. This also

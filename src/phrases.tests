@@ -103,8 +103,9 @@ test "a focus can choose which words make a phrase, and so its lesson" {
 data Sound { spelling: Text, tone: Int }
 data Row { characters: Text, sounds: List<Sound>, lesson: Int }
 
-// A typed letter. What follows it is nothing, a tone digit, an apostrophe or a comma.
-data Key { letter: Text, after: Text }
+// A typed letter. What follows it is nothing, a tone digit, an apostrophe or a comma. `mark` is the
+// tone that's written on it.
+data Key { letter: Text, after: Text, mark: Int? = none }
 
 // `ranks` has each word's lesson and row, and `left` the number of letters that remain after it.
 data Way { initials: Int = 0, ranks: List<(Int, Int)> = [], left: List<Int> = [] }
@@ -129,8 +130,12 @@ fn model_ends(keys: [Key], at: Int, tone_before: Int, sounds: [Sound]) -> List<(
 
     if keys[at..end - 1].any(key => key.after != "") { continue }
     if keys[end - 1].after == "," and sounds.size > 1 { continue }
-    if keys[end - 1].after.to_int() is some(tone) and tone != sound.tone {
-      if sound.spelling != "r" or tone != tone_before or keys[at - 1].after != "" { continue }
+    marks = keys[at..end].filter_map(key => key.mark)
+    if marks.size > 1 { continue }
+    is_joined_r = sound.spelling == "r" and at > 0 and keys[at - 1].after == ""
+    tones = marks + keys[at..end].filter_map(key => key.after.to_int())
+    if tones.any(tone => tone != sound.tone and not (is_joined_r and tone == tone_before)) {
+      continue
     }
 
     for (last, initials) in model_ends(keys, end, sound.tone, sounds[1..]) {
@@ -244,13 +249,21 @@ fn draw_class(edit rng: random.Rng) -> List<Row> {
 // Random letters would seldom fit, so these are listed words, typed more or less well.
 fn draw_keys(edit rng: random.Rng, rows: [Row]) -> List<Key> {
   is_hasty = rng.below(2) == 0
+  has_marks = rng.below(3) == 0
   var keys = List<Key>()
   for _ in 0..=rng.below(4) {
     for sound in rows[rng.below(rows.size)].sounds {
       typed = sound.spelling.first_bytes(if is_hasty { 1 + rng.below(3) } else { 3 })
-      for letter in typed.chars { keys.push(Key { letter: "{letter}", after: "" }) }
-      endings = ["'", ",", "{sound.tone}", "{3 + rng.below(3)}"]
-      if endings.get(rng.below(10)) is some(ending) { keys[keys.size - 1].after = ending }
+      for letter in typed.chars {
+        is_marked = has_marks and rng.below(2) == 0
+        tone = if sound.tone == 5 { 3 + rng.below(2) } else { sound.tone }
+        keys.push(Key { letter: "{letter}", after: "", mark: if is_marked { tone } else { none } })
+      }
+
+      // A letter whose mark and digit differ is refused before any phrase is tried.
+      edit last = keys[keys.size - 1]
+      endings = ["'", ",", "{last.mark else sound.tone}", "{last.mark else (3 + rng.below(3))}"]
+      if endings.get(rng.below(10)) is some(ending) { last.after = ending }
     }
   }
 
@@ -267,7 +280,7 @@ fn entries_in(rows: [Row]) -> List<Entry> {
 }
 
 fn sentence_of(keys: [Key]) -> Sentence {
-  sentences.parse(keys.map(key => key.letter + key.after).join(""))
+  sentences.parse(keys.map(key => key.letter + samples.mark_of(key.mark) + key.after).join(""))
 }
 
 fn line_of(phrase: Phrase, sentence: Sentence) -> Text {

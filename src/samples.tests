@@ -37,3 +37,8 @@ pub fn entries_from(generated: [Word]) -> List<Entry> {
   rows = generated.map(word => "{word.characters()},{word.pinyin()},{word.lesson}")
   entries_of(rows.map(row => row[..]))
 }
+
+// The combining accent for a generated tone. The neutral tone has none.
+pub fn mark_of(pitch: Int?) -> Str {
+  if pitch == 3 { "\u{30c}" } else if pitch == 4 { "\u{300}" } else { "" }
+}
