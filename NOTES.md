@@ -9,7 +9,8 @@
 
 ## Rules that must always hold
 1. My apostrophe always ends a syllable: `xi'an` never gives me 先, and `na'r4` never 那儿.
-2. A tone that I type is always respected: `ma3` never gives me 妈, and `nar3` never 那儿.
+2. A tone that I type is always respected: `ma3` never gives me 妈, and `nar3` never 那儿. Two
+   letters with tone marks never fit the same syllable: `xīān` never gives me 先.
 3. Words that I spelled in full come before words that only match by initials.
 4. I'm never offered a word from a lesson after mine.
 5. `lookup` offers me every word that I've learned and that fits, however my letters have to be

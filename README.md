@@ -75,6 +75,8 @@ each such row and writes nothing. Nor does it write if the lists have no words b
 - An apostrophe, a space or a hyphen ends a syllable.
 - A tone is optional. It's a mark, or a digit after the syllable or its initial: 1 to 4, and 5 or 0
   for the neutral tone.
+- Two letters with tone marks never fit the same syllable. So `xīān` finds 西安 but not 先, while `xiān`
+  and `xīan` find both. `hǎǒ` doesn't find 好, though it isn't a mistake.
 - A digit from 1 to 4 after the r of 儿 is the tone of the syllable before, if no break or digit comes
   between them. So `nar3` and `nr3` find 哪儿, but `na'r3` doesn't. An r that's an initial keeps its
   own tone, so `nar4` finds both 那儿 and 纳入.
@@ -134,6 +136,7 @@ that a command doesn't give up with an error on good input.
   word.
 - A word is offered only if one of its syllables ends at each break, and each typed tone is right for
   its syllable. A tone on the r of 儿 can be that of the syllable before, but never across a break.
+  No syllable takes two letters that have tone marks.
 - Complete spellings come before matches by initials, and a word is complete exactly when all its
   letters were typed. In each of those two parts, the lesson in focus leads, if there is one. Then
   words with fewer initials come first. Ties go to the earlier lesson, and then to the word's stored
@@ -146,9 +149,9 @@ that a command doesn't give up with an error on good input.
 
 **Phrases**
 - A phrase has only words of the dictionary, up to the lesson that's given.
-- Its syllables account for every letter, and respect every break and tone, just as one word's do in
-  a lookup. Punctuation is read as a break. It's labeled `complete` only if no initial stands for a
-  syllable.
+- Its syllables account for every letter, and respect every break, tone and mark, just as one word's
+  do in a lookup. Punctuation is read as a break. It's labeled `complete` only if no initial stands
+  for a syllable.
 - If the letters are spelled out, every phrase that's offered is complete.
 - `phrase` prints a row for each phrase that it offers, numbered from 1, and no more than the limit.
   Each row has the latest lesson among its words.

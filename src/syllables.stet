@@ -263,15 +263,15 @@ spec fn is_written_as(reading: [Syllable], written: [Letter], end: Int, passed: 
 }
 
 spec fn spells(piece: [Letter], spelling: [u8]) -> Bool {
-  piece.size == spelling.size and every at, letter in piece {
-    letter.ascii == spelling[at] and (not letter.ends_syllable or at == piece.size - 1)
-  }
+  piece.size == spelling.size
+    and piece.count(letter => letter.has_mark) <= 1
+    and every at, letter in piece {
+      letter.ascii == spelling[at] and (not letter.ends_syllable or at == piece.size - 1)
+    }
 }
 
 spec fn begins_with(written: [Letter], spelling: [u8]) -> Bool {
-  spelling.size <= written.size
-    and spells(written[..spelling.size], spelling)
-    and written[..spelling.size].count(letter => letter.has_mark) <= 1
+  spelling.size <= written.size and spells(written[..spelling.size], spelling)
 }
 
 proof fn written_reading_divides(reading: [Syllable], written: [Letter], end: Int, passed: Tone) {
