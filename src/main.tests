@@ -611,6 +611,38 @@ test "the radical U+2F3E counts as 户, in lists and in readings, and 戶 stays 
   })
 }
 
+const list_with_radicals = """
+  word,pinyin,lesson
+  \u{2fc8}色,huángsè,3
+  \u{2fad}年,qīngnián,3
+  窗\u{2f3e},chuānghu,3
+  黃河,Huáng Hé,3
+  戶口,hùkǒu,3
+  靑山,qīngshān,4
+  """
+
+test "the radicals U+2FC8 and U+2FAD count as 黄 and 青, and 黃 and 靑 stay" with scenarios {
+  with_class(() => {
+    write_file("words.csv", list_with_radicals)
+    expect run_command("build words.csv --out class.dict").exit_code == 0
+    expect run_command(`phrase class.dict "huangse chuanghu, qingnian hukou, huanghe" --lesson 3`)
+      == printed(
+        "1  黄色窗户，青年戶口，黃河  "
+          + "huáng sè chuāng hu qīng nián hù kǒu huáng hé  lesson 3  complete\n"
+      )
+    for (character, row) in [
+      ("黄", "huáng  lesson 3  黄色"),
+      ("\u{2fc8}", "huáng  lesson 3  黄色"),
+      ("黃", "huáng  lesson 3  黃河"),
+      ("青", "qīng  lesson 3  青年"),
+      ("\u{2fad}", "qīng  lesson 3  青年"),
+      ("靑", "qīng  lesson 4  靑山"),
+    ] {
+      expect run_command("readings class.dict {character} --lesson 4") == printed("{row}\n")
+    }
+  })
+}
+
 test "a build that fails says why, and leaves the old dictionary" with scenarios {
   with_class(() => {
     before = read_file_bytes("class.dict")
