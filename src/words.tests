@@ -42,7 +42,28 @@ test "every radical in Unicode counts as one ordinary character, unless it's onl
   }
 }
 
-test "an ordinary character stays itself, and no look-alike becomes the traditional 戶" {
+// What a class reads each Kangxi radical as, from U+2F00 on. Where a radical is printed like a
+// character of simplified Chinese, it's that one. The rest are only parts of characters, or are
+// plainly traditional, as 馬 is.
+const kangxi_characters = """
+  一丨丶丿乙亅二亠人儿入八冂冖冫几凵刀力勹匕匚匸十卜卩厂厶又口囗土士夂夊夕大女子宀
+  寸小尢尸屮山巛工己巾干幺广廴廾弋弓彐彡彳心戈户手支攴文斗斤方无日曰月木欠止歹殳毋
+  比毛氏气水火爪父爻爿片牙牛犬玄玉瓜瓦甘生用田疋疒癶白皮皿目矛矢石示禸禾穴立竹米糸
+  缶网羊羽老而耒耳聿肉臣自至臼舌舛舟艮色艸虍虫血行衣襾見角言谷豆豕豸貝赤走足身車辛
+  辰辵邑酉釆里金長門阜隶隹雨青非面革韋韭音頁風飛食首香馬骨高髟鬥鬯鬲鬼魚鳥鹵鹿麥麻
+  黄黍黑黹黽鼎鼓鼠鼻齊齒龍龜龠
+  """
+
+test "every Kangxi radical counts as the character that a class reads it as" {
+  characters = kangxi_characters.replace("\n", "").char_list()
+  expect characters.size == 214
+  for index, character in characters {
+    radical = Char.of(u32(0x2f00 + index)) else panic("it isn't a surrogate")
+    expect characters_of("{radical}") == [character]
+  }
+}
+
+test "an ordinary character stays itself, and no look-alike becomes 戶, 黃 or 靑" {
   ordinary = unicode.property_ranges("Unified_Ideograph") else panic("Unicode has that property")
   for code in 0..0x40000 {  // All of Unicode's Chinese characters are in these four planes.
     character = Char.of(u32(code)) else continue
@@ -50,7 +71,7 @@ test "an ordinary character stays itself, and no look-alike becomes the traditio
     if ordinary.chunks(2).any(range => range[0] <= code <= range[1]) {
       expect counted == [character]
     } else {
-      expect (code, counted.has('戶')) == (code, false)
+      expect (code, counted.any(each => each is '戶' | '黃' | '靑')) == (code, false)
     }
   }
 }
