@@ -72,8 +72,9 @@
 - Capitals and full-width letters count as plain ones, and a look-alike radical as the character
   that Unicode gives for it. Radicals that look like no common character, such as ⺮ and ⻊, are kept.
   If a dictionary stores any other radical, building it again mends it.
-- The radical ⼾ (U+2F3E) counts as 户, in lists and in `readings`, though Unicode gives 戶. A 戶 that's
-  written as such stays 戶. If a dictionary has 戶 for that radical, building it again mends it.
+- The radicals ⼾ (U+2F3E), ⿈ (U+2FC8) and ⾭ (U+2FAD) count as 户, 黄 and 青, in lists and in
+  `readings`, though Unicode gives 戶, 黃 and 靑. Those stay if they're written as such. If a dictionary
+  has one of them for its radical, it still opens, and building it again mends it.
 - A build that has saved its dictionary exits with 0, even if it can't print its summary. It says so
   on standard error.
 - A list's cells are set apart by commas, semicolons or tabs, whichever its first row uses to name the

@@ -22,8 +22,8 @@ const radicals: Map<Char, Char> =
 // Text that's copied from a PDF often has a radical, such as ⼈, where 人 was meant. They look the
 // same, so a character's readings would otherwise be split between the two.
 pub fn characters_of(word: Str) -> List<Char> {
-  // NFKC would make this radical the traditional 戶, though it's printed like the simplified one.
-  simplified = word.replace("\u{2f3e}", "户")
+  // NFKC would make these radicals 戶, 黃 and 靑, though they're printed like the simplified forms.
+  simplified = word.replace("\u{2f3e}", "户").replace("\u{2fc8}", "黄").replace("\u{2fad}", "青")
   unicode.nfkc(simplified).char_list().map(character => radicals.get(character) else character)
 }
 
