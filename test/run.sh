@@ -35,6 +35,11 @@ if [ -c /dev/full ]; then
   expect_exit 2 to_full_disk "$PROGRAM" lookup class.dict xian --lesson 2
 fi
 
+# Standard output can't hold the dictionary, even if it's redirected to a file.
+expect_exit 2 "$PROGRAM" build words.csv --out /dev/stdout
+expect_text err "/dev/stdout is a device or this command's own output"
+[ ! -s out ]
+
 expect_exit 2 "$PROGRAM" build missing.csv -o class.dict
 expect_text err 'no such file or folder'
 
