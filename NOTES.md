@@ -32,6 +32,7 @@
 14. Without `--focus`, every answer is as it was before there was such an option.
 15. No row is built unless it has as many cells as its header.
 16. Learning more words never takes away a phrase that I was offered, except through `--limit`.
+17. If a build exits with 0, its dictionary opens.
 
 ## Other rules
 - `lookup` offers single listed words, and refuses punctuation. There `woshi` finds nothing unless

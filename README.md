@@ -45,6 +45,9 @@ Save a spreadsheet as UTF-8 CSV or TSV, with a first row that names the columns 
 each such row and writes nothing. Nor does it write if the lists have no words between them.
 [FORMAT.md](FORMAT.md) describes the file that it writes.
 
+`--out` has to be a file. `build` refuses its own output, as in `--out /dev/stdout > class.dict` or
+`--out /dev/stderr`, and any pipe or device, such as /dev/null. It exits with 2, and writes nothing.
+
 - A word is Chinese characters, with one syllable for each. The 儿 of `nǎr` is the syllable `r`.
 - Write tones as marks or digits: `nǐhǎo`, `nǐ hǎo` or `ni3hao3`. A syllable with no tone is neutral.
 - A digit is the tone of the syllable that it ends, and divides the letters as an apostrophe would.
@@ -171,7 +174,7 @@ with a focus or without.
 **The file**
 - The bytes that `build` saves open again, and hold just the merged rows, each with its characters,
   reading, lesson and position. No search of them is refused as damaged. That nothing else gets into
-  the file isn't proved: with `--out /dev/stdout`, the summary does, and damages it (see REVIEWS.md).
+  the file, such as the summary, is only tested.
 - `build` never saves a dictionary that has no words.
 - A file is opened only if its magic, its version and its checksum are right.
 - No file, however damaged, makes its reader panic or search forever.
@@ -206,6 +209,8 @@ with a focus or without.
 - That a good list does get built, up to 160,000 words, and a word of 9,000 characters.
 - That the checksum catches a file that's cut short or has a changed bit, and that a forged file is
   refused where it breaks the format. A search checks only the nodes that it visits.
+- That a build which exits with 0 leaves a dictionary that opens, whatever `--out` names and wherever
+  its output goes. Streams, descriptors, links and devices are tried on the built program.
 - That the check of `--out` stops `build` from replacing a word list. If it's killed, or the power
   or the disk fails, the dictionary is the old one or the new one. On a disk with no journal, such
   as most USB sticks, a power cut can lose both.

@@ -65,6 +65,9 @@ fn build(lists: [cli.File], out: cli.File) -> u8 {
     path == out.path() and may_replace(path) returned true and read_lists returned _
   }
 
+  // Nothing is saved where it would be lost, or mixed with what's printed.
+  claim before io.save(path, _) { is_device_or_output(path) returned false }
+
   claim never uses files except [files.read, io.save]
   claim io.save.calls.size <= 1
 
@@ -90,6 +93,11 @@ fn build(lists: [cli.File], out: cli.File) -> u8 {
     fail Failure { message: "{out.text()} isn't a pinyin dictionary, so it won't be replaced" }
   }
 
+  if is_device_or_output(out.path()) {
+    reason = "is a device or this command's own output"
+    fail Failure { message: "{out.text()} {reason}, so nothing was written: give --out a file" }
+  }
+
   entries = words.without_repeats(read_lists(lists))
   if entries.is_empty() {
     fail Failure { message: "the lists have no words, so nothing was written" }
@@ -111,6 +119,18 @@ fn build(lists: [cli.File], out: cli.File) -> u8 {
 fn may_replace(path: Path) -> Bool {
   file = io.open(path) catch io.Error { reason: :missing, .. } { return true }
   file.size() == 0 or file.read_exact(0, layout.magic.size) == layout.magic
+}
+
+// A dictionary that's saved to one of these may not open. A device doesn't keep it, and a stream
+// puts it among whatever else is printed there.
+fn is_device_or_output(path: Path) -> Bool {
+  // A file that's given by its own name is replaced by a new one, which no stream leads to.
+  if io.stat_no_follow(path)?.kind == :file { return false }
+
+  target = io.stat(path) else return false
+  target.kind != :file
+    or io.is_same_file(path, "/dev/stdout")
+    or io.is_same_file(path, "/dev/stderr")
 }
 
 // Prints every mistake in every list before it fails.
