@@ -1,17 +1,14 @@
 # Notes
 
 ## Open questions
-1. Should `lookup --focus N` put a word of lesson N that only matches by initials above another
-   lesson's word that's spelled in full? The ticket sends lesson N "to the top of the list", but rule 3
-   and SPEC.md put complete spellings first, and the ticket doesn't mention them. So rule 3 is kept:
-   lesson N leads the complete spellings, and then leads the matches by initials. With the sample list,
-   `e --lesson 6 --focus 1` gives 饿 (lesson 6, complete) before 二 (lesson 1, initials).
+1. Should the syllable `r` be refused for a character other than 儿 or 兒? Today `哪里,nǎr,1`, a slip
+   for 哪儿, builds with no warning. This is question 7 in REVIEWS.md.
 
 ## Rules that must always hold
 1. My apostrophe always ends a syllable: `xi'an` never gives me 先, and `na'r4` never 那儿.
 2. A tone that I type is always respected: `ma3` never gives me 妈, and `nar3` never 那儿. Two
    letters with tone marks never fit the same syllable: `xīān` never gives me 先.
-3. Words that I spelled in full come before words that only match by initials.
+3. Words that I spelled in full come before words that only match by initials, with `--focus` too.
 4. I'm never offered a word from a lesson after mine.
 5. `lookup` offers me every word that I've learned and that fits, however my letters have to be
    divided.
@@ -20,7 +17,8 @@
    There's one exception: if the disk fails in the save's last step, `build` exits with 2, though the
    new dictionary may be in place.
 8. A word gets the same reading whether I write its tones as marks, as digits or as both, if I keep
-   pinyin's apostrophes.
+   pinyin's apostrophes. There's one exception: a few words with marks, such as `ǹghēng`, `m̄mā` and
+   蛾儿 as `ér`, are refused unless a space divides them.
 9. Every row of my lists is either built or refused. No quote can make one vanish. There's one
    exception: rows that stray quotes join, and that can't be told from a cell of several lines, are
    taken for such a cell. README.md says which those are.
@@ -29,7 +27,7 @@
 11. No phrase is left out for one that ranks worse, however my letters have to be divided.
 12. Nothing that `phrase` prints, messages included, depends on the words of a later lesson.
 13. With `--focus`, a lookup offers me just the same words as without it.
-14. Without `--focus`, every answer is as it was before there was such an option.
+14. Without `--focus`, every answer is what it would be if there were no such option.
 15. No row is built unless it has as many cells as its header.
 16. Learning more words never takes away a phrase that I was offered, except through `--limit`.
 17. If a build exits with 0, its dictionary opens.

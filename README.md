@@ -50,6 +50,8 @@ each such row and writes nothing. Nor does it write if the lists have no words b
 
 - A word is Chinese characters, with one syllable for each. The 儿 of `nǎr` is the syllable `r`.
 - Write tones as marks or digits: `nǐhǎo`, `nǐ hǎo` or `ni3hao3`. A syllable with no tone is neutral.
+  Marks and digits give the same reading, with one exception: a few words with marks, such as `ǹghēng`,
+  `m̄mā` and 蛾儿 as `ér`, are refused unless a space divides them, as in `ǹg hēng`, `m̄ mā` and `é r`.
 - A digit is the tone of the syllable that it ends, and divides the letters as an apostrophe would.
   If that syllable has a mark too, they have to agree: `hǎo3` is hǎo, and `hǎo4` is a mistake.
   `xīan1` is one syllable, but `xī'an1` and `xīān1` are two.
@@ -189,8 +191,8 @@ with a focus or without.
   kept. Stray quotes don't hide a row, even one with a mistake of its own, within the limits above.
 - Which rows are refused, and where run-together pinyin is divided if it has no break. A listed
   word gets the same reading by marks, by digits or by both, if it keeps pinyin's apostrophes, and
-  a digit divides its letters as an apostrophe would. A few words, such as `ǹghēng`, are refused
-  with marks unless a space divides them (see REVIEWS.md).
+  a digit divides its letters as an apostrophe would. The exception is the few words, such as
+  `ǹghēng`, that need a space.
 - That each syllable of src/spellings.txt can be listed and found, and that zh, ch and sh are the
   only initials of two letters. The list itself is taken on trust.
 - That accents, wide letters and look-alike radicals become the plain ones. The pairs in

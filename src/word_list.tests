@@ -68,6 +68,16 @@ test "every bad row is reported with its line" {
   ]
 }
 
+test "a few words with marks are refused unless a space divides them" {
+  (word, joined, spaced, digits) = each(
+    ("嗯哼", "ǹghēng", "ǹg hēng", "ng4heng1"),
+    ("姆妈", "m̄mā", "m̄ mā", "m1ma1"),
+    ("蛾儿", "ér", "é r", "e2r"),
+  )
+  expect lines_refused("word,pinyin,lesson\n{word},{joined},1") == [2]
+  expect samples.entries_of(["{word},{spaced},1"]) == samples.entries_of(["{word},{digits},1"])
+}
+
 test "a list needs its header" {
   expect mistakes_in("") == ["1: the list is empty"]
   expect mistakes_in("好,hǎo,1\n")
