@@ -3,6 +3,9 @@
 ## Open questions
 1. Should the syllable `r` be refused for a character other than 儿 or 兒? Today `哪里,nǎr,1`, a slip
    for 哪儿, builds with no warning. This is question 7 in REVIEWS.md.
+2. Does rule 16 cover where a phrase's punctuation stands? It's taken not to, since the same characters
+   and reading count as one phrase. With 南 and 安, `nan,anan,n` offers 南，安安南，南. Once 南安 is
+   learned, that phrase is printed as 南安，安南，南.
 
 ## Rules that must always hold
 1. My apostrophe always ends a syllable: `xi'an` never gives me 先, and `na'r4` never 那儿.

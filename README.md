@@ -201,7 +201,8 @@ with a focus or without.
   the letters aren't spelled out, that "more phrases fit" is said just when they do, and where
   `stuck at` points. These are compared with a model that lists every way to divide the letters. So is
   that punctuation ends a word, and how the characters and punctuation are printed.
-- That learning more words never takes a phrase away, except through `--limit`.
+- That learning more words never takes a phrase away, except through `--limit`. If its punctuation
+  fits in two places, that can move.
 - That a later lesson's words change neither the order of phrases nor a message.
 - That `phrase` takes under a second for 300 letters against 10,000 words, with the usual limit,
   with a focus or without.
