@@ -86,12 +86,11 @@ pub fn fits(piece: [Letter], syllable: Syllable, carried: Tone?) -> Bool {
     if letter.ends_syllable and at < piece.size - 1 { return false }
   }
 
-  // Each mark is the tone of a syllable of its own, so xīān isn't xiān.
-  if piece.count(letter => letter.has_mark) > 1 { return false }
+  if piece.size == 1 { return true }
 
-  piece.size == syllable.spelling.size
-    or piece.size == 1
-    or (piece.size == 2 and piece[1].ascii == 'h')
+  // Each mark is the tone of a syllable of its own, so xīān isn't xiān.
+  (piece.size == syllable.spelling.size or (piece.size == 2 and piece[1].ascii == 'h'))
+    and piece.count(letter => letter.has_mark) <= 1
 }
 
 // What a division is, for the claims.
