@@ -37,6 +37,9 @@ Build the program with `stet build`, which writes tmp/main. The examples call it
     hǎo  lesson 1  你好 好
     hào  lesson 6  爱好
 
+`--lesson` includes the lesson that it names. It's required, so that forgetting it can't show later
+words.
+
 It exits with 0 when it's done, 1 if nothing fits, and 2 for a mistake or a file that it can't use.
 
 ## Word lists

@@ -101,7 +101,7 @@ fn model(listed: [Word], typed: Str, lesson: Int) -> List<(Int, Int, Int)> {
   found.sorted()
 }
 
-// Moves the words of one lesson to the top, and then the complete spellings, as rule 3 demands.
+// Moves the words of one lesson to the top, and then the complete spellings, which always lead.
 fn model_focused(found: [(Int, Int, Int)], focus: Int) -> List<(Int, Int, Int)> {
   moved = found.filter(offer => offer.1 == focus) + found.filter(offer => offer.1 != focus)
   moved.filter(offer => offer.0 == 0) + moved.filter(offer => offer.0 > 0)
