@@ -16,14 +16,27 @@ const first_term = """
 
 const second_term = "lesson\tword\tpinyin\n3\t马\tma3\n4\t爱好\tai4hao4\n4\t好\thao3\n"
 
-// Runs a test's commands on a machine that has both lists, and class.dict built from them.
-fn with_class(scene: fn()) {
-  files = [("one.csv", first_term), ("two.tsv", second_term)]
-  scenarios.run(main, autostart: false, files: files.map(x => (x.0, x.1.bytes)), () => {
-    expect run_command("build one.csv two.tsv -o class.dict")
-      == printed("wrote 8 words in 372 bytes\n")
+// A class's word lists, each with its file's name, and what a build says that it wrote from them.
+data Class { lists: List<(Text, Text)>, wrote: Text }
+
+const two_terms = Class {
+  lists: [("one.csv", first_term), ("two.tsv", second_term)],
+  wrote: "8 words in 372 bytes",
+}
+
+// Runs a test's commands on a machine that has the class's lists, and class.dict built from them.
+fn with_class(class: Class, scene: fn()) {
+  scenarios.run(main, autostart: false, () => {
+    expect run_command("build {write_lists(class.lists)} --out class.dict")
+      == printed("wrote {class.wrote}\n")
     scene()
   })
+}
+
+// Returns the files' names, as they're given to `build`.
+fn write_lists(lists: [(Text, Text)]) -> Text {
+  for (name, text) in lists { write_file("./{name}", text) }
+  lists.map(list => Text(list.0)).join(" ")
 }
 
 fn printed(stdout: Str) -> CommandResult { CommandResult { stdout } }
@@ -33,7 +46,7 @@ fn refused(message: Str) -> CommandResult {
 }
 
 test "a lookup prints the words that are learned, best first" with scenarios {
-  with_class(() => {
+  with_class(two_terms, () => {
     expect run_command("lookup class.dict xian --lesson 2")
       == printed("1  先    xiān   lesson 2  complete\n2  西安  xī ān  lesson 2  complete\n")
     expect run_command(`lookup class.dict "xi'an" -l 2`)
@@ -48,14 +61,14 @@ test "a lookup prints the words that are learned, best first" with scenarios {
 }
 
 test "a lookup that finds nothing exits with 1" with scenarios {
-  with_class(() => {
+  with_class(two_terms, () => {
     expect run_command("lookup class.dict ma3 -l 2")
       == CommandResult { exit_code: 1, stderr: "pinyin: no word up to lesson 2 fits ma3\n" }
   })
 }
 
 test "a lookup needs pinyin, a lesson and a sound dictionary" with scenarios {
-  with_class(() => {
+  with_class(two_terms, () => {
     expect run_command("lookup class.dict 好 -l 1")
       == refused("\"好\" has something other than letters, tones and apostrophes")
     expect run_command("lookup class.dict mǎ4 -l 1")
@@ -72,7 +85,7 @@ test "a lookup needs pinyin, a lesson and a sound dictionary" with scenarios {
 }
 
 test "a character's readings are listed in the order they're taught" with scenarios {
-  with_class(() => {
+  with_class(two_terms, () => {
     expect run_command("readings class.dict 好 -l 4")
       == printed("hǎo  lesson 1  你好 好\nhào  lesson 4  爱好\n")
     expect run_command("readings class.dict 好 -l 3") == printed("hǎo  lesson 1  你好 好\n")
@@ -92,16 +105,10 @@ const words_with_r = """
   二,er4,1
   """
 
-fn with_r_class(scene: fn()) {
-  scenarios.run(main, autostart: false, files: [("words.csv", words_with_r.bytes)], () => {
-    expect run_command("build words.csv --out class.dict")
-      == printed("wrote 5 words in 295 bytes\n")
-    scene()
-  })
-}
+const r_class = Class { lists: [("words.csv", words_with_r)], wrote: "5 words in 295 bytes" }
 
 test "a list can have a tone digit after the r of 儿" with scenarios {
-  with_r_class(() => {
+  with_class(r_class, () => {
     for typed in ["nǎr", "na3r"] {
       expect run_command("lookup class.dict {typed} -l 2")
         == printed("1  哪儿  nǎr  lesson 1  complete\n")
@@ -114,7 +121,7 @@ test "a list can have a tone digit after the r of 儿" with scenarios {
 }
 
 test "a lookup can have a tone digit after the r of 儿" with scenarios {
-  with_r_class(() => {
+  with_class(r_class, () => {
     expect run_command("lookup class.dict nar3 -l 2")
       == printed("1  哪儿  nǎr  lesson 1  complete\n")
     expect run_command("lookup class.dict nr3 -l 2")
@@ -131,7 +138,7 @@ test "a lookup can have a tone digit after the r of 儿" with scenarios {
 }
 
 test "a row that gives two tones, or gives the r of 儿 its own, is a mistake" with scenarios {
-  with_class(() => {
+  with_class(two_terms, () => {
     write_file(
       "bad.csv",
       "word,pinyin,lesson\n哪儿,nǎr4,1\n哪儿,nǎr3,1\n哪儿,na r3,1\n哪儿,na3 r5,1\n哪儿,na3r2,1\n",
@@ -172,12 +179,9 @@ const sentence_words = """
   忙,máng,5
   """
 
-fn with_sentence_class(scene: fn()) {
-  scenarios.run(main, autostart: false, files: [("words.csv", sentence_words.bytes)], () => {
-    expect run_command("build words.csv --out class.dict")
-      == printed("wrote 21 words in 852 bytes\n")
-    scene()
-  })
+const sentence_class = Class {
+  lists: [("words.csv", sentence_words)],
+  wrote: "21 words in 852 bytes",
 }
 
 fn stuck(lesson: Int, rest: Str) -> CommandResult {
@@ -186,7 +190,7 @@ fn stuck(lesson: Int, rest: Str) -> CommandResult {
 }
 
 test "learned words are put together into phrases, best first" with scenarios {
-  with_sentence_class(() => {
+  with_class(sentence_class, () => {
     expect run_command(`phrase class.dict "ta shi zhong guo ren" --lesson 4`) == printed(
       "1  她是中国人  tā shì zhōng guó rén  lesson 4  complete\n"
         + "2  她十中国人  tā shí zhōng guó rén  lesson 4  complete\n"
@@ -205,7 +209,7 @@ test "learned words are put together into phrases, best first" with scenarios {
 }
 
 test "a limit that cuts off phrases says so, and is 10 unless it's given" with scenarios {
-  with_sentence_class(() => {
+  with_class(sentence_class, () => {
     expect run_command("phrase class.dict wshxs --lesson 3 --limit 3") == CommandResult {
       stdout: "1  我是学生  wǒ shì xué sheng  lesson 3  initials\n"
         + "2  我十学生  wǒ shí xué sheng  lesson 3  initials\n"
@@ -227,7 +231,7 @@ test "a limit that cuts off phrases says so, and is 10 unless it's given" with s
 }
 
 test "with no phrase to offer, the student is shown where to look" with scenarios {
-  with_sentence_class(() => {
+  with_class(sentence_class, () => {
     expect run_command("phrase class.dict wohenmang --lesson 4") == stuck(4, "mang")
     expect run_command(`phrase class.dict "wo zai zhong,guo" --lesson 3`) == stuck(3, "zhongguo")
     expect run_command(`phrase class.dict "Tā shì NǙ'ér2, ma?" -l 3`) == stuck(3, "nverma")
@@ -236,7 +240,7 @@ test "with no phrase to offer, the student is shown where to look" with scenario
 }
 
 test "a phrase needs pinyin, a lesson, a limit in range and a sound dictionary" with scenarios {
-  with_sentence_class(() => {
+  with_class(sentence_class, () => {
     expect run_command("phrase class.dict nihao,,ni --lesson 1")
       == refused("\"nihao,,ni\" has punctuation that doesn't follow a word")
     expect run_command("phrase class.dict mǎ4 -l 1")
@@ -253,7 +257,7 @@ test "a phrase needs pinyin, a lesson, a limit in range and a sound dictionary" 
 }
 
 test "a lookup still offers only single words, and refuses punctuation and a limit" with scenarios {
-  with_sentence_class(() => {
+  with_class(sentence_class, () => {
     expect run_command("lookup class.dict nihao -l 5").exit_code == 1
     expect run_command("lookup class.dict ni? -l 5").exit_code == 2
     expect run_command("lookup class.dict ni -l 5 --limit 1").exit_code == 2
@@ -261,7 +265,7 @@ test "a lookup still offers only single words, and refuses punctuation and a lim
 }
 
 test "the words of a later lesson change nothing that a phrase prints" with scenarios {
-  with_sentence_class(() => {
+  with_class(sentence_class, () => {
     // These come first in the lists, repeat learned words, and spell what the learned ones can't.
     write_file(
       "later.csv",
@@ -290,15 +294,10 @@ const beginners_words = """
   哪儿,nǎr,3
   """
 
-fn with_beginners(scene: fn()) {
-  scenarios.run(main, autostart: false, files: [("words.csv", beginners_words.bytes)], () => {
-    expect run_command("build words.csv --out class.dict").exit_code == 0
-    scene()
-  })
-}
+const beginners = Class { lists: [("words.csv", beginners_words)], wrote: "11 words in 442 bytes" }
 
 test "a word with the r of 儿 that isn't learned yet doesn't turn into initials" with scenarios {
-  with_beginners(() => {
+  with_class(beginners, () => {
     expect run_command(`phrase class.dict "ni qu nar" --lesson 2`) == stuck(2, "nar")
     expect run_command(`phrase class.dict "ni qu nar" --lesson 3`)
       == printed("1  你去哪儿  nǐ qù nǎr  lesson 3  complete\n")
@@ -311,7 +310,7 @@ test "a word with the r of 儿 that isn't learned yet doesn't turn into initials
 }
 
 test "learning 嗯 doesn't take away the phrases that have n as an initial" with scenarios {
-  with_beginners(() => {
+  with_class(beginners, () => {
     expect run_command("phrase class.dict woain --lesson 3") == printed(
       "1  我爱嗯  wǒ ài ǹ   lesson 3  complete\n"
         + "2  我爱你  wǒ ài nǐ  lesson 1  initials\n"
@@ -321,7 +320,7 @@ test "learning 嗯 doesn't take away the phrases that have n as an initial" with
 }
 
 test "two letters with tone marks never fit the same syllable" with scenarios {
-  with_beginners(() => {
+  with_class(beginners, () => {
     for typed in ["xīān", "xīān1", "xi1an1"] {
       expect run_command("lookup class.dict {typed} --lesson 2")
         == printed("1  西安  xī ān  lesson 2  complete\n")
@@ -363,16 +362,13 @@ const practice_words = """
   座,zuò,4
   """
 
-fn with_practice_class(scene: fn()) {
-  scenarios.run(main, autostart: false, files: [("words.csv", practice_words.bytes)], () => {
-    expect run_command("build words.csv --out class.dict")
-      == printed("wrote 14 words in 498 bytes\n")
-    scene()
-  })
+const practice_class = Class {
+  lists: [("words.csv", practice_words)],
+  wrote: "14 words in 498 bytes",
 }
 
 test "a lookup puts the lesson in focus first, but not a word that it repeats" with scenarios {
-  with_practice_class(() => {
+  with_class(practice_class, () => {
     expect run_command("lookup class.dict zuo --lesson 4 --focus 3") == printed(
       "1  坐  zuò  lesson 3  complete\n"
         + "2  做  zuò  lesson 1  complete\n"
@@ -388,7 +384,7 @@ test "a lookup puts the lesson in focus first, but not a word that it repeats" w
 }
 
 test "a focus on a lesson that has no word to offer changes nothing in a lookup" with scenarios {
-  with_practice_class(() => {
+  with_class(practice_class, () => {
     expect run_command("lookup class.dict zuo --lesson 4 --focus 2") == printed(
       "1  做  zuò  lesson 1  complete\n"
         + "2  坐  zuò  lesson 3  complete\n"
@@ -404,7 +400,7 @@ test "a focus on a lesson that has no word to offer changes nothing in a lookup"
 }
 
 test "a phrase prefers the lesson in focus, and a limit takes the best by that" with scenarios {
-  with_practice_class(() => {
+  with_class(practice_class, () => {
     expect run_command("phrase class.dict wozuoche --lesson 4 --focus 3 --limit 1")
       == CommandResult {
         stdout: "1  我坐车  wǒ zuò chē  lesson 3  complete\n",
@@ -421,7 +417,7 @@ test "a phrase prefers the lesson in focus, and a limit takes the best by that" 
 }
 
 test "a focus on a lesson that has no word to offer changes nothing in a phrase" with scenarios {
-  with_practice_class(() => {
+  with_class(practice_class, () => {
     for typed in ["wozuoche", "wozuoche --limit 1", "wozuofan"] {
       for focus in [0, 2, 4, 4294967295] {
         expect run_command("phrase class.dict {typed} -l 3 --focus {focus}")
@@ -449,7 +445,7 @@ fn expect_focus_option(command: Str) {
 }
 
 test "a focus is written as a lesson is, and readings takes none" with scenarios {
-  with_practice_class(() => {
+  with_class(practice_class, () => {
     expect_focus_option("lookup")
     expect_focus_option("phrase")
     answer = run_command("readings class.dict 坐 --lesson 4 --focus 3")
@@ -484,14 +480,14 @@ test "a missing cell doesn't teach a word early" with scenarios {
 
     千,qiān,thousand,7,30,new
     """
-  with_class(() => expect_mistakes(list, [
+  with_class(two_terms, () => expect_mistakes(list, [
     "2: the row has 4 cells, but the header has 5: {mend_short_row}",
     "5: the row has 6 cells, but the header has 5: {mend_long_row}",
   ]))
 }
 
 test "a row with more or fewer cells than its header is a mistake in every list" with scenarios {
-  with_class(() => {
+  with_class(two_terms, () => {
     before = read_file_bytes("class.dict")
     write_file(
       "a.csv",
@@ -522,7 +518,9 @@ test "ditto marks don't hide a row that has a mistake of its own" with scenarios
     是,shì,be,2
     """
   advice = "remove any stray quote, or put the note on one line"
-  with_class(() => expect_mistakes(list, ["2: a cell's quotes may take in another row: {advice}"]))
+  with_class(two_terms, () => expect_mistakes(list, [
+    "2: a cell's quotes may take in another row: {advice}",
+  ]))
 }
 
 test "a digit is the tone of the syllable that it ends, whatever marks that has" with scenarios {
@@ -535,7 +533,7 @@ test "a digit is the tone of the syllable that it ends, whatever marks that has"
     西安,xīān1,1
     那儿,nàr4,1
     """
-  with_class(() => expect_mistakes(list, [
+  with_class(two_terms, () => expect_mistakes(list, [
     "2: 西安 has 2 characters, but xiān has 1 syllable",
     "3: the pinyin \"hǎo4\" has two tones on one syllable, and the tones differ",
     "4: 你好 has 2 characters, but hǎo has 1 syllable",
@@ -549,7 +547,7 @@ const tabs_and_quotes = "\"word\"\t\"pinyin\"\tnote\tlesson\n"
   + "\"很\"\t\"hěn\"\t\"\t1\n"
 
 test "quotes in a tab-separated list's notes are plain text" with scenarios {
-  with_class(() => {
+  with_class(two_terms, () => {
     write_file("words.tsv", tabs_and_quotes)
     expect run_command("build words.tsv --out class.dict")
       == printed("wrote 4 words in 166 bytes\n")
@@ -559,7 +557,7 @@ test "quotes in a tab-separated list's notes are plain text" with scenarios {
 }
 
 test "a list with only a header doesn't wipe the dictionary" with scenarios {
-  with_class(() => {
+  with_class(two_terms, () => {
     before = read_file_bytes("class.dict")
     write_file("next.csv", "word,pinyin,lesson\n")
     expect run_command("build next.csv --out class.dict")
@@ -569,7 +567,7 @@ test "a list with only a header doesn't wipe the dictionary" with scenarios {
 }
 
 test "a list with only a header is fine beside one that has words" with scenarios {
-  with_class(() => {
+  with_class(two_terms, () => {
     write_file("next.csv", "word,pinyin,lesson\n,,\n")
     expect run_command("build next.csv next.csv --out new.dict").exit_code == 2
     expect read_file_bytes("new.dict") is none
@@ -590,14 +588,14 @@ const copied_list = """
   """
 
 test "a row can't leave out its note, or have a comma in it without quotes" with scenarios {
-  with_class(() => expect_mistakes(copied_list, [
+  with_class(two_terms, () => expect_mistakes(copied_list, [
     "4: the row has 3 cells, but the header has 4: {mend_short_row}",
     "5: the row has 5 cells, but the header has 4: {mend_long_row}",
   ]))
 }
 
 test "the radical U+2F3E counts as 户, in lists and in readings, and 戶 stays 戶" with scenarios {
-  with_class(() => {
+  with_class(two_terms, () => {
     write_file("words.csv", copied_list.replace("èr4,1", "èr4,1,").replace("Chinese,", "Chinese:"))
     write_file("next.csv", "word,pinyin,lesson\n")
     expect run_command("build words.csv next.csv --out class.dict")
@@ -622,7 +620,7 @@ const list_with_radicals = """
   """
 
 test "the radicals U+2FC8 and U+2FAD count as 黄 and 青, and 黃 and 靑 stay" with scenarios {
-  with_class(() => {
+  with_class(two_terms, () => {
     write_file("words.csv", list_with_radicals)
     expect run_command("build words.csv --out class.dict").exit_code == 0
     expect run_command(`phrase class.dict "huangse chuanghu, qingnian hukou, huanghe" --lesson 3`)
@@ -644,7 +642,7 @@ test "the radicals U+2FC8 and U+2FAD count as 黄 and 青, and 黃 and 靑 stay"
 }
 
 test "a build that fails says why, and leaves the old dictionary" with scenarios {
-  with_class(() => {
+  with_class(two_terms, () => {
     before = read_file_bytes("class.dict")
     write_file("bad.csv", "word,pinyin,lesson\n你好,nǐ,1\n好,hǎo,one\n")
     write_file("gbk.csv", [0xba, 0xc3])
@@ -665,7 +663,7 @@ test "a build that fails says why, and leaves the old dictionary" with scenarios
 }
 
 test "a build replaces a dictionary or an empty file, and never a word list" with scenarios {
-  with_class(() => {
+  with_class(two_terms, () => {
     write_file("empty", "")
     expect run_command("build one.csv -o class.dict").exit_code == 0
     expect run_command("build one.csv -o empty").exit_code == 0
@@ -680,7 +678,7 @@ test "a build replaces a dictionary or an empty file, and never a word list" wit
 }
 
 test "a build doesn't replace a file that's only the start of a dictionary's magic" with scenarios {
-  with_class(() => {
+  with_class(two_terms, () => {
     contents = concat([layout.magic[..each(1, 6)], each("", "x, and more")])
     write_file("notes", contents)
     expect run_command("build one.csv -o notes")
@@ -691,7 +689,7 @@ test "a build doesn't replace a file that's only the start of a dictionary's mag
 
 test "a dictionary with a changed byte is refused by both commands, and can be built again"
     with scenarios {
-  with_class(() => {
+  with_class(two_terms, () => {
     sound = read_file_bytes("class.dict") else panic("it was built")
     var changed = copy sound
     changed[changed.size - 12] ^= 1
@@ -706,7 +704,7 @@ test "a dictionary with a changed byte is refused by both commands, and can be b
 }
 
 test "the first and the last lesson that there can be are kept apart from the rest" with scenarios {
-  with_class(() => {
+  with_class(two_terms, () => {
     write_file("ends.csv", "word,pinyin,lesson\n马,mǎ,4294967295\n吗,ma,65536\n妈,mā,0\n")
     expect run_command("build ends.csv -o ends.dict").exit_code == 0
     expect run_command("lookup ends.dict ma -l 0") == printed("1  妈  mā  lesson 0  complete\n")
@@ -719,7 +717,7 @@ test "the first and the last lesson that there can be are kept apart from the re
 }
 
 test "whatever fails, the dictionary is the old one or the new one" with scenarios {
-  with_class(() => check_all_or_nothing("build one.csv -o class.dict"))
+  with_class(two_terms, () => check_all_or_nothing("build one.csv -o class.dict"))
 }
 
 table Concurrent | arguments: Str {
@@ -733,5 +731,5 @@ test "two commands at once act as if one ran after the other" (
   first: Concurrent,
   second: Concurrent,
 ) with scenarios {
-  with_class(() => check_concurrent(first.arguments, second.arguments))
+  with_class(two_terms, () => check_concurrent(first.arguments, second.arguments))
 }
