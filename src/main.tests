@@ -3,6 +3,7 @@ import server/scenarios {
   CommandResult, check_all_or_nothing, check_concurrent, read_file, read_file_bytes, run_command,
   write_file,
 }
+import ./samples { mend_short_row }
 
 const first_term = """
   word,pinyin,lesson
@@ -138,20 +139,26 @@ test "a lookup can have a tone digit after the r of 儿" with scenarios {
 }
 
 test "a row that gives two tones, or gives the r of 儿 its own, is a mistake" with scenarios {
-  with_class(two_terms, () => {
-    write_file(
-      "bad.csv",
-      "word,pinyin,lesson\n哪儿,nǎr4,1\n哪儿,nǎr3,1\n哪儿,na r3,1\n哪儿,na3 r5,1\n哪儿,na3r2,1\n",
-    )
-    toned_r = "gives a tone to the r of 儿, which is always neutral"
-    expect run_command("build bad.csv --out bad.dict") == CommandResult {
-      exit_code: 2,
-      stderr: "bad.csv:2: the pinyin \"nǎr4\" has two tones on one syllable, and the tones differ\n"
-        + "bad.csv:4: the pinyin \"na r3\" {toned_r}\n"
-        + "bad.csv:6: the pinyin \"na3r2\" {toned_r}\n"
-        + "pinyin: found 3 mistakes, so nothing was written\n",
-    }
-  })
+  list = """
+    word,pinyin,lesson
+    哪儿,nǎr4,1
+    哪儿,nǎr3,1
+    哪儿,na r3,1
+    哪儿,na3 r5,1
+    哪儿,na3r2,1
+    """
+  toned_r = "gives a tone to the r of 儿, which is always neutral"
+  with_class(
+    two_terms,
+    () => expect_mistakes(
+      [("bad.csv", list)],
+      [
+        "bad.csv:2: the pinyin \"nǎr4\" has two tones on one syllable, and the tones differ",
+        "bad.csv:4: the pinyin \"na r3\" {toned_r}",
+        "bad.csv:6: the pinyin \"na3r2\" {toned_r}",
+      ],
+    ),
+  )
 }
 
 const sentence_words = """
@@ -453,21 +460,20 @@ test "a focus is written as a lesson is, and readings takes none" with scenarios
   })
 }
 
-// Builds class.dict again from a list that has these mistakes, which has to leave it as it was.
-fn expect_mistakes(list: Str, mistakes: [Str]) {
+// Expects a build to name just these mistakes, and neither to replace class.dict nor to make a
+// file.
+fn expect_mistakes(lists: [(Text, Text)], mistakes: [Str]) {
   before = read_file_bytes("class.dict")
-  write_file("words.csv", list)
-  named = mistakes.map(mistake => "words.csv:{mistake}\n").join("")
+  names = write_lists(lists)
   count = mistakes.size.with_noun("mistake", "mistakes")
-  expect run_command("build words.csv --out class.dict") == CommandResult {
-    exit_code: 2,
-    stderr: "{named}pinyin: found {count}, so nothing was written\n",
+  stderr = "{mistakes.join("\n")}\npinyin: found {count}, so nothing was written\n"
+  for out in ["class.dict", "new.dict"] {
+    expect run_command("build {names} --out {out}") == CommandResult { exit_code: 2, stderr }
   }
 
   expect read_file_bytes("class.dict") == before
+  expect read_file_bytes("new.dict") is none
 }
-
-const mend_short_row = "give it a cell for each column, even an empty one"
 
 const mend_long_row =
   "remove any extra cell, put quotes around a cell that has a comma, or give each row its own line"
@@ -480,34 +486,35 @@ test "a missing cell doesn't teach a word early" with scenarios {
 
     千,qiān,thousand,7,30,new
     """
-  with_class(two_terms, () => expect_mistakes(list, [
-    "2: the row has 4 cells, but the header has 5: {mend_short_row}",
-    "5: the row has 6 cells, but the header has 5: {mend_long_row}",
-  ]))
+  with_class(
+    two_terms,
+    () => expect_mistakes(
+      [("words.csv", list)],
+      [
+        "words.csv:2: the row has 4 cells, but the header has 5: {mend_short_row}",
+        "words.csv:5: the row has 6 cells, but the header has 5: {mend_long_row}",
+      ],
+    ),
+  )
 }
 
 test "a row with more or fewer cells than its header is a mistake in every list" with scenarios {
-  with_class(two_terms, () => {
-    before = read_file_bytes("class.dict")
-    write_file(
+  lists: List<(Text, Text)> = [
+    (
       "a.csv",
       "lesson,word,english,pinyin\n1,人,person, man,rén\n1,我,\"I, me\",wǒ\n1,好,good,hǎo,hào\n",
-    )
-    write_file("b.csv", "word,pinyin,lesson,meaning\n好,hǎo,1,good很,hěn,1,very\n\n是,shì,2,\n")
-    write_file("c.csv", "word,pinyin,lesson\n他,tā,1,\n她,tā,1\n")
-    write_file("d.tsv", "lesson\tword\tpinyin\tenglish\n1\t你\tyou\n1\t吗\tma\t\n")
-    expect run_command("build a.csv b.csv c.csv d.tsv --out class.dict") == CommandResult {
-      exit_code: 2,
-      stderr: "a.csv:2: the row has 5 cells, but the header has 4: {mend_long_row}\n"
-        + "a.csv:4: the row has 5 cells, but the header has 4: {mend_long_row}\n"
-        + "b.csv:2: the row has 7 cells, but the header has 4: {mend_long_row}\n"
-        + "c.csv:2: the row has 4 cells, but the header has 3: {mend_long_row}\n"
-        + "d.tsv:2: the row has 3 cells, but the header has 4: {mend_short_row}\n"
-        + "pinyin: found 5 mistakes, so nothing was written\n",
-    }
-
-    expect read_file_bytes("class.dict") == before
-  })
+    ),
+    ("b.csv", "word,pinyin,lesson,meaning\n好,hǎo,1,good很,hěn,1,very\n\n是,shì,2,\n"),
+    ("c.csv", "word,pinyin,lesson\n他,tā,1,\n她,tā,1\n"),
+    ("d.tsv", "lesson\tword\tpinyin\tenglish\n1\t你\tyou\n1\t吗\tma\t\n"),
+  ]
+  with_class(two_terms, () => expect_mistakes(lists, [
+    "a.csv:2: the row has 5 cells, but the header has 4: {mend_long_row}",
+    "a.csv:4: the row has 5 cells, but the header has 4: {mend_long_row}",
+    "b.csv:2: the row has 7 cells, but the header has 4: {mend_long_row}",
+    "c.csv:2: the row has 4 cells, but the header has 3: {mend_long_row}",
+    "d.tsv:2: the row has 3 cells, but the header has 4: {mend_short_row}",
+  ]))
 }
 
 test "ditto marks don't hide a row that has a mistake of its own" with scenarios {
@@ -518,9 +525,13 @@ test "ditto marks don't hide a row that has a mistake of its own" with scenarios
     是,shì,be,2
     """
   advice = "remove any stray quote, or put the note on one line"
-  with_class(two_terms, () => expect_mistakes(list, [
-    "2: a cell's quotes may take in another row: {advice}",
-  ]))
+  with_class(
+    two_terms,
+    () => expect_mistakes(
+      [("words.csv", list)],
+      ["words.csv:2: a cell's quotes may take in another row: {advice}"],
+    ),
+  )
 }
 
 test "a digit is the tone of the syllable that it ends, whatever marks that has" with scenarios {
@@ -533,11 +544,17 @@ test "a digit is the tone of the syllable that it ends, whatever marks that has"
     西安,xīān1,1
     那儿,nàr4,1
     """
-  with_class(two_terms, () => expect_mistakes(list, [
-    "2: 西安 has 2 characters, but xiān has 1 syllable",
-    "3: the pinyin \"hǎo4\" has two tones on one syllable, and the tones differ",
-    "4: 你好 has 2 characters, but hǎo has 1 syllable",
-  ]))
+  with_class(
+    two_terms,
+    () => expect_mistakes(
+      [("words.csv", list)],
+      [
+        "words.csv:2: 西安 has 2 characters, but xiān has 1 syllable",
+        "words.csv:3: the pinyin \"hǎo4\" has two tones on one syllable, and the tones differ",
+        "words.csv:4: 你好 has 2 characters, but hǎo has 1 syllable",
+      ],
+    ),
+  )
 }
 
 const tabs_and_quotes = "\"word\"\t\"pinyin\"\tnote\tlesson\n"
@@ -576,30 +593,47 @@ test "a list with only a header is fine beside one that has words" with scenario
   })
 }
 
-const copied_list = """
+test "a row can't leave out its note, or have a comma in it without quotes" with scenarios {
+  list = """
+    word,pinyin,lesson,note
+    好,hǎo3,1,"good
+    well"
+    二,èr4,1
+    中文,zhōng1wén2,2,Chinese, the language
+    西安,xī'an1,3,
+    窗\u{2f3e},chuānghu,3,"window, pane"
+    戶口,hùkǒu,3,traditional
+    """
+  with_class(
+    two_terms,
+    () => expect_mistakes(
+      [("words.csv", list)],
+      [
+        "words.csv:4: the row has 3 cells, but the header has 4: {mend_short_row}",
+        "words.csv:5: the row has 5 cells, but the header has 4: {mend_long_row}",
+      ],
+    ),
+  )
+}
+
+const copied_words = """
   word,pinyin,lesson,note
   好,hǎo3,1,"good
   well"
-  二,èr4,1
-  中文,zhōng1wén2,2,Chinese, the language
+  二,èr4,1,
+  中文,zhōng1wén2,2,Chinese: the language
   西安,xī'an1,3,
   窗\u{2f3e},chuānghu,3,"window, pane"
   戶口,hùkǒu,3,traditional
   """
 
-test "a row can't leave out its note, or have a comma in it without quotes" with scenarios {
-  with_class(two_terms, () => expect_mistakes(copied_list, [
-    "4: the row has 3 cells, but the header has 4: {mend_short_row}",
-    "5: the row has 5 cells, but the header has 4: {mend_long_row}",
-  ]))
+const copied_class = Class {
+  lists: [("words.csv", copied_words), ("next.csv", "word,pinyin,lesson\n")],
+  wrote: "6 words in 344 bytes",
 }
 
 test "the radical U+2F3E counts as 户, in lists and in readings, and 戶 stays 戶" with scenarios {
-  with_class(two_terms, () => {
-    write_file("words.csv", copied_list.replace("èr4,1", "èr4,1,").replace("Chinese,", "Chinese:"))
-    write_file("next.csv", "word,pinyin,lesson\n")
-    expect run_command("build words.csv next.csv --out class.dict")
-      == printed("wrote 6 words in 344 bytes\n")
+  with_class(copied_class, () => {
     for character in ["户", "\u{2f3e}"] {
       expect run_command("readings class.dict {character} --lesson 3")
         == printed("hu  lesson 3  窗户\n")
@@ -641,18 +675,24 @@ test "the radicals U+2FC8 and U+2FAD count as 黄 and 青, and 黃 and 靑 stay"
   })
 }
 
-test "a build that fails says why, and leaves the old dictionary" with scenarios {
+test "a list's mistakes stop the build, even beside a good list" with scenarios {
+  list = "word,pinyin,lesson\n你好,nǐ,1\n好,hǎo,one\n"
+  with_class(
+    two_terms,
+    () => expect_mistakes(
+      [("bad.csv", list), ("one.csv", first_term)],
+      [
+        "bad.csv:2: 你好 has 2 characters, but nǐ has 1 syllable",
+        "bad.csv:3: the lesson \"one\" isn't a whole number from 0 to 4294967295",
+      ],
+    ),
+  )
+}
+
+test "a build that can't read its lists says why, and leaves the old dictionary" with scenarios {
   with_class(two_terms, () => {
     before = read_file_bytes("class.dict")
-    write_file("bad.csv", "word,pinyin,lesson\n你好,nǐ,1\n好,hǎo,one\n")
     write_file("gbk.csv", [0xba, 0xc3])
-    expect run_command("build bad.csv one.csv -o class.dict") == CommandResult {
-      exit_code: 2,
-      stderr: "bad.csv:2: 你好 has 2 characters, but nǐ has 1 syllable\n"
-        + "bad.csv:3: the lesson \"one\" isn't a whole number from 0 to 4294967295\n"
-        + "pinyin: found 2 mistakes, so nothing was written\n",
-    }
-
     expect run_command("build gbk.csv -o class.dict")
       == refused("gbk.csv isn't UTF-8 text: save it as \"CSV UTF-8\"")
     expect run_command("build one.csv gone.csv -o class.dict")
@@ -687,15 +727,15 @@ test "a build doesn't replace a file that's only the start of a dictionary's mag
   })
 }
 
-test "a dictionary with a changed byte is refused by both commands, and can be built again"
+test "a dictionary with a changed byte is refused by every reader, and can be built again"
     with scenarios {
   with_class(two_terms, () => {
     sound = read_file_bytes("class.dict") else panic("it was built")
     var changed = copy sound
     changed[changed.size - 12] ^= 1
     write_file("class.dict", changed)
-    for command in ["lookup class.dict ma -l 9", "readings class.dict 好 -l 9"] {
-      expect run_command(command) == refused("class.dict is damaged: build it again")
+    for command in ["lookup class.dict ma", "phrase class.dict ma", "readings class.dict 好"] {
+      expect run_command("{command} -l 9") == refused("class.dict is damaged: build it again")
     }
 
     expect run_command("build one.csv two.tsv -o class.dict").exit_code == 0

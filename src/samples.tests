@@ -15,6 +15,9 @@ pub fn row_of(entry: Entry) -> Text {
   "{entry.word()},{syllables.with_marks(entry.reading)},{entry.lesson}"
 }
 
+// The advice for a row that has fewer cells than its header.
+pub const mend_short_row = "give it a cell for each column, even an empty one"
+
 // Generated words use a few syllables that overlap in awkward ways, and a few characters. A part
 // is one of them, which the r of 儿 may follow.
 pub type Sound = a | an | n | na | nan | xi | xian | za | zha | ha | e | er | ru

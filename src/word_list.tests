@@ -1,4 +1,4 @@
-import ./samples { Word, row_of }
+import ./samples { Word, mend_short_row, row_of }
 
 fn rows_in(text: Str) -> List<Text> {
   var entries = List<Entry>()
@@ -35,7 +35,6 @@ test "positions go on from one list to the next" {
   expect entries.map(entry => entry.position) == [0, 1, 2, 3]
 }
 
-const mend_short_row = "give it a cell for each column, even an empty one"
 const mend_joined_rows = "remove any stray quote, and give each row one cell for each column"
 
 test "every bad row is reported with its line" {
