@@ -135,6 +135,20 @@ pub const practice_class = Class {
   wrote: "14 words in 498 bytes",
 }
 
+// This is as a spreadsheet saves it, with a byte-order mark, CR LF and a blank row.
+const exported_words = "\u{feff}Lesson;Word;Pinyin;Meaning\r\n"
+  + "1;你;nǐ;you\r\n1; 好 ;hǎo;good, well\r\n;;;\r\n1;二;èr;two\r\n"
+  + "2;女;nǚ;woman\r\n2;去;qù;to go\r\n2;他;tā;he\r\n2;她;tā;she\r\n"
+  + "4;银行;yínháng;bank\r\n4;行;xíng;all right\r\n"
+
+pub const added_words = "word\tpinyin\tlesson\n"
+  + "饿\te4\t3\n努力\tnu3li4\t3\n行\txing2\t2\n不行\tbu4xing2\t3\n它\tta1\t3\n"
+
+pub const exported_class = Class {
+  lists: [("a.csv", exported_words), ("b.tsv", added_words)],
+  wrote: "13 words in 509 bytes",
+}
+
 test "two letters with tone marks never fit the same syllable" with scenarios {
   with_class(beginners, () => {
     for typed in ["xīān", "xīān1", "xi1an1"] {

@@ -3,7 +3,10 @@ import server/scenarios {
   CommandResult, check_all_or_nothing, read_file, read_file_bytes, run_command, write_file,
 }
 import ../layout
-import ../main { first_term, printed, r_class, refused, two_terms, with_class, write_lists }
+import ../main {
+  added_words, exported_class, first_term, printed, r_class, refused, two_terms, with_class,
+  write_lists,
+}
 import ../samples { mend_short_row }
 
 // Lists that are built.
@@ -76,6 +79,32 @@ test "a list's mistakes stop the build, even beside a good list" with scenarios 
       [
         "bad.csv:2: 你好 has 2 characters, but nǐ has 1 syllable",
         "bad.csv:3: the lesson \"one\" isn't a whole number from 0 to 4294967295",
+      ],
+    ),
+  )
+}
+
+test "each bad row is one mistake, named by its line, and blank lines count" with scenarios {
+  list = """
+
+    ,,
+    word,pinyin,lesson
+    好,hao7,soon,extra
+    hello,hǎo,1
+    是,shì,0
+    你好,ni hao,1
+    好,hǎo,-1
+    """
+  no_tones = "has no tones: if they're all neutral, write 5 after each syllable"
+  with_class(
+    two_terms,
+    () => expect_mistakes(
+      [("bad.csv", list)],
+      [
+        "bad.csv:4: the row has 4 cells, but the header has 3: {mend_long_row}",
+        "bad.csv:5: the word \"hello\" has something other than Chinese characters",
+        "bad.csv:7: the pinyin \"ni hao\" {no_tones}",
+        "bad.csv:8: the lesson \"-1\" isn't a whole number from 0 to 4294967295",
       ],
     ),
   )
@@ -243,6 +272,15 @@ test "a build replaces a dictionary or an empty file, and never a word list" wit
     }
 
     expect read_file("one.csv") == first_term
+  })
+}
+
+test "a list that's named as --out by mistake is left as it was" with scenarios {
+  with_class(exported_class, () => {
+    expect run_command("build a.csv --out b.tsv")
+      == refused("b.tsv isn't a pinyin dictionary, so it won't be replaced")
+    expect read_file("b.tsv") == added_words
+    expect run_command("lookup b.tsv e --lesson 3") == refused("b.tsv isn't a pinyin dictionary")
   })
 }
 

@@ -1,6 +1,8 @@
 // `pinyin lookup`, run on a simulated machine.
 import server/scenarios { CommandResult, read_file_bytes, run_command, write_file }
-import ../main { practice_class, printed, r_class, refused, sentence_class, two_terms, with_class }
+import ../main {
+  exported_class, practice_class, printed, r_class, refused, sentence_class, two_terms, with_class,
+}
 
 test "a lookup prints the words that are learned, best first" with scenarios {
   with_class(two_terms, () => {
@@ -41,6 +43,12 @@ test "a lookup can have a tone digit after the r of 儿" with scenarios {
   })
 }
 
+test "a lookup can have capitals, wide letters and u: for ü" with scenarios {
+  with_class(exported_class, () => {
+    expect run_command("lookup class.dict ＮU:3 -l 3") == printed("1  女  nǚ  lesson 2  complete\n")
+  })
+}
+
 test "the first and the last lesson that there can be are kept apart from the rest" with scenarios {
   with_class(two_terms, () => {
     write_file("ends.csv", "word,pinyin,lesson\n马,mǎ,4294967295\n吗,ma,65536\n妈,mā,0\n")
@@ -67,6 +75,13 @@ test "a lookup puts the lesson in focus first, but not a word that it repeats" w
         + "3  这    zhè      lesson 1  initials\n"
         + "4  住    zhù      lesson 2  initials\n"
     )
+  })
+}
+
+test "a complete spelling comes before an initial from the lesson in focus" with scenarios {
+  with_class(exported_class, () => {
+    expect run_command("lookup class.dict e --lesson 3 --focus 1")
+      == printed("1  饿  è   lesson 3  complete\n2  二  èr  lesson 1  initials\n")
   })
 }
 

@@ -1,6 +1,8 @@
 // `pinyin phrase`, run on a simulated machine.
 import server/scenarios { CommandResult, read_file_bytes, run_command, write_file }
-import ../main { beginners, practice_class, printed, refused, sentence_class, stuck, with_class }
+import ../main {
+  beginners, exported_class, practice_class, printed, refused, sentence_class, stuck, with_class,
+}
 
 test "learned words are put together into phrases, best first" with scenarios {
   with_class(sentence_class, () => {
@@ -39,6 +41,24 @@ test "a limit that cuts off phrases says so, and is 10 unless it's given" with s
       answer = run_command("phrase class.dict tatatata -l 2 {option}")
       expect answer.exit_code == 0 and answer.stdout.lines().size == count
       expect answer.stderr.is_empty() == (count == 16)
+    }
+  })
+}
+
+test "the first word that differs ranks a phrase of several clauses" with scenarios {
+  with_class(exported_class, () => {
+    expect run_command(`phrase class.dict "ta qv，ta hao？ ta e！" --lesson 3`) == CommandResult {
+      stdout: " 1  他去，他好？他饿！  tā qù tā hǎo tā è  lesson 3  complete\n"
+        + " 2  他去，他好？她饿！  tā qù tā hǎo tā è  lesson 3  complete\n"
+        + " 3  他去，他好？它饿！  tā qù tā hǎo tā è  lesson 3  complete\n"
+        + " 4  他去，她好？他饿！  tā qù tā hǎo tā è  lesson 3  complete\n"
+        + " 5  他去，她好？她饿！  tā qù tā hǎo tā è  lesson 3  complete\n"
+        + " 6  他去，她好？它饿！  tā qù tā hǎo tā è  lesson 3  complete\n"
+        + " 7  他去，它好？他饿！  tā qù tā hǎo tā è  lesson 3  complete\n"
+        + " 8  他去，它好？她饿！  tā qù tā hǎo tā è  lesson 3  complete\n"
+        + " 9  他去，它好？它饿！  tā qù tā hǎo tā è  lesson 3  complete\n"
+        + "10  她去，他好？他饿！  tā qù tā hǎo tā è  lesson 3  complete\n",
+      stderr: "pinyin: more phrases fit than the 10 shown\n",
     }
   })
 }

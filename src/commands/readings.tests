@@ -1,6 +1,6 @@
 // `pinyin readings`, run on a simulated machine.
 import server/scenarios { CommandResult, run_command, write_file }
-import ../main { Class, printed, refused, two_terms, with_class }
+import ../main { Class, exported_class, printed, refused, two_terms, with_class }
 
 test "a character's readings are listed in the order they're taught" with scenarios {
   with_class(two_terms, () => {
@@ -11,6 +11,13 @@ test "a character's readings are listed in the order they're taught" with scenar
       == CommandResult { exit_code: 1, stderr: "pinyin: no word up to lesson 2 has 马\n" }
     expect run_command("readings class.dict 你好 -l 2") == refused("\"你好\" isn't one character")
     expect run_command("readings one.csv 好 -l 1") == refused("one.csv isn't a pinyin dictionary")
+  })
+}
+
+test "a reading counts from its earliest lesson, even if that's in a later list" with scenarios {
+  with_class(exported_class, () => {
+    expect run_command("readings class.dict 行 --lesson 4")
+      == printed("xíng  lesson 2  行 不行\nháng  lesson 4  银行\n")
   })
 }
 
