@@ -52,19 +52,20 @@ test "a list with only a header is fine beside one that has words" with scenario
 
 // Lists that are refused.
 
-// Expects a build to name just these mistakes, and neither to replace class.dict nor to make a
-// file.
+// Expects a build to name just these mistakes, and neither to replace a dictionary nor to make one.
 fn expect_mistakes(lists: [(Text, Text)], mistakes: [Str]) {
-  before = read_file_bytes("class.dict")
-  names = write_lists(lists)
   count = mistakes.size.with_noun("mistake", "mistakes")
   stderr = "{mistakes.join("\n")}\npinyin: found {count}, so nothing was written\n"
-  for out in ["class.dict", "new.dict"] {
-    expect run_command("build {names} --out {out}") == CommandResult { exit_code: 2, stderr }
-  }
+  with_class(two_terms, () => {
+    before = read_file_bytes("class.dict")
+    names = write_lists(lists)
+    for out in ["class.dict", "new.dict"] {
+      expect run_command("build {names} --out {out}") == CommandResult { exit_code: 2, stderr }
+    }
 
-  expect read_file_bytes("class.dict") == before
-  expect read_file_bytes("new.dict") is none
+    expect read_file_bytes("class.dict") == before
+    expect read_file_bytes("new.dict") is none
+  })
 }
 
 const mend_long_row =
@@ -72,15 +73,12 @@ const mend_long_row =
 
 test "a list's mistakes stop the build, even beside a good list" with scenarios {
   list = "word,pinyin,lesson\n你好,nǐ,1\n好,hǎo,one\n"
-  with_class(
-    two_terms,
-    () => expect_mistakes(
-      [("bad.csv", list), ("one.csv", first_term)],
-      [
-        "bad.csv:2: 你好 has 2 characters, but nǐ has 1 syllable",
-        "bad.csv:3: the lesson \"one\" isn't a whole number from 0 to 4294967295",
-      ],
-    ),
+  expect_mistakes(
+    [("bad.csv", list), ("one.csv", first_term)],
+    [
+      "bad.csv:2: 你好 has 2 characters, but nǐ has 1 syllable",
+      "bad.csv:3: the lesson \"one\" isn't a whole number from 0 to 4294967295",
+    ],
   )
 }
 
@@ -96,17 +94,14 @@ test "each bad row is one mistake, named by its line, and blank lines count" wit
     好,hǎo,-1
     """
   no_tones = "has no tones: if they're all neutral, write 5 after each syllable"
-  with_class(
-    two_terms,
-    () => expect_mistakes(
-      [("bad.csv", list)],
-      [
-        "bad.csv:4: the row has 4 cells, but the header has 3: {mend_long_row}",
-        "bad.csv:5: the word \"hello\" has something other than Chinese characters",
-        "bad.csv:7: the pinyin \"ni hao\" {no_tones}",
-        "bad.csv:8: the lesson \"-1\" isn't a whole number from 0 to 4294967295",
-      ],
-    ),
+  expect_mistakes(
+    [("bad.csv", list)],
+    [
+      "bad.csv:4: the row has 4 cells, but the header has 3: {mend_long_row}",
+      "bad.csv:5: the word \"hello\" has something other than Chinese characters",
+      "bad.csv:7: the pinyin \"ni hao\" {no_tones}",
+      "bad.csv:8: the lesson \"-1\" isn't a whole number from 0 to 4294967295",
+    ],
   )
 }
 
@@ -120,16 +115,13 @@ test "a row that gives two tones, or gives the r of 儿 its own, is a mistake" w
     哪儿,na3r2,1
     """
   toned_r = "gives a tone to the r of 儿, which is always neutral"
-  with_class(
-    two_terms,
-    () => expect_mistakes(
-      [("bad.csv", list)],
-      [
-        "bad.csv:2: the pinyin \"nǎr4\" has two tones on one syllable, and the tones differ",
-        "bad.csv:4: the pinyin \"na r3\" {toned_r}",
-        "bad.csv:6: the pinyin \"na3r2\" {toned_r}",
-      ],
-    ),
+  expect_mistakes(
+    [("bad.csv", list)],
+    [
+      "bad.csv:2: the pinyin \"nǎr4\" has two tones on one syllable, and the tones differ",
+      "bad.csv:4: the pinyin \"na r3\" {toned_r}",
+      "bad.csv:6: the pinyin \"na3r2\" {toned_r}",
+    ],
   )
 }
 
@@ -143,16 +135,13 @@ test "a digit is the tone of the syllable that it ends, whatever marks that has"
     西安,xīān1,1
     那儿,nàr4,1
     """
-  with_class(
-    two_terms,
-    () => expect_mistakes(
-      [("words.csv", list)],
-      [
-        "words.csv:2: 西安 has 2 characters, but xiān has 1 syllable",
-        "words.csv:3: the pinyin \"hǎo4\" has two tones on one syllable, and the tones differ",
-        "words.csv:4: 你好 has 2 characters, but hǎo has 1 syllable",
-      ],
-    ),
+  expect_mistakes(
+    [("words.csv", list)],
+    [
+      "words.csv:2: 西安 has 2 characters, but xiān has 1 syllable",
+      "words.csv:3: the pinyin \"hǎo4\" has two tones on one syllable, and the tones differ",
+      "words.csv:4: 你好 has 2 characters, but hǎo has 1 syllable",
+    ],
   )
 }
 
@@ -166,13 +155,13 @@ test "a row with more or fewer cells than its header is a mistake in every list"
     ("c.csv", "word,pinyin,lesson\n他,tā,1,\n她,tā,1\n"),
     ("d.tsv", "lesson\tword\tpinyin\tenglish\n1\t你\tyou\n1\t吗\tma\t\n"),
   ]
-  with_class(two_terms, () => expect_mistakes(lists, [
+  expect_mistakes(lists, [
     "a.csv:2: the row has 5 cells, but the header has 4: {mend_long_row}",
     "a.csv:4: the row has 5 cells, but the header has 4: {mend_long_row}",
     "b.csv:2: the row has 7 cells, but the header has 4: {mend_long_row}",
     "c.csv:2: the row has 4 cells, but the header has 3: {mend_long_row}",
     "d.tsv:2: the row has 3 cells, but the header has 4: {mend_short_row}",
-  ]))
+  ])
 }
 
 test "a missing cell doesn't teach a word early" with scenarios {
@@ -183,15 +172,12 @@ test "a missing cell doesn't teach a word early" with scenarios {
 
     千,qiān,thousand,7,30,new
     """
-  with_class(
-    two_terms,
-    () => expect_mistakes(
-      [("words.csv", list)],
-      [
-        "words.csv:2: the row has 4 cells, but the header has 5: {mend_short_row}",
-        "words.csv:5: the row has 6 cells, but the header has 5: {mend_long_row}",
-      ],
-    ),
+  expect_mistakes(
+    [("words.csv", list)],
+    [
+      "words.csv:2: the row has 4 cells, but the header has 5: {mend_short_row}",
+      "words.csv:5: the row has 6 cells, but the header has 5: {mend_long_row}",
+    ],
   )
 }
 
@@ -206,15 +192,12 @@ test "a row can't leave out its note, or have a comma in it without quotes" with
     窗\u{2f3e},chuānghu,3,"window, pane"
     戶口,hùkǒu,3,traditional
     """
-  with_class(
-    two_terms,
-    () => expect_mistakes(
-      [("words.csv", list)],
-      [
-        "words.csv:4: the row has 3 cells, but the header has 4: {mend_short_row}",
-        "words.csv:5: the row has 5 cells, but the header has 4: {mend_long_row}",
-      ],
-    ),
+  expect_mistakes(
+    [("words.csv", list)],
+    [
+      "words.csv:4: the row has 3 cells, but the header has 4: {mend_short_row}",
+      "words.csv:5: the row has 5 cells, but the header has 4: {mend_long_row}",
+    ],
   )
 }
 
@@ -226,12 +209,9 @@ test "ditto marks don't hide a row that has a mistake of its own" with scenarios
     是,shì,be,2
     """
   advice = "remove any stray quote, or put the note on one line"
-  with_class(
-    two_terms,
-    () => expect_mistakes(
-      [("words.csv", list)],
-      ["words.csv:2: a cell's quotes may take in another row: {advice}"],
-    ),
+  expect_mistakes(
+    [("words.csv", list)],
+    ["words.csv:2: a cell's quotes may take in another row: {advice}"],
   )
 }
 
