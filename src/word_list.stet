@@ -32,51 +32,47 @@ pub fn read_into(edit entries: List<Entry>, text: Str) -> List<Mistake> {
 
   separator = separator_of(text)
   source = as_csv(text, separator)
-  var mistakes = List<Mistake>(), reader = csv.reader(source, separator)
-  var columns: Columns? = none
+  var reader = csv.reader(source, separator)
+  columns = read_header(edit reader, separator) catch e { return [e] }
+  var mistakes = List<Mistake>()
   loop {
-    invariant if columns is some(known) {
-      any parse_header(header) returned found { found == known and known.count == header.size }
-    }
-
-    has_row = reader.next() catch e {
-      return mistakes + [Mistake { line: e.line, message: "{e.kind.message()}" }]
-    }
-
-    if not has_row { break }
-    cells = cells_of(reader.row, separator)
-    if is_blank(cells) { continue }
-
-    // Once a cell is left out or split, any other can pass for the pinyin or the lesson.
-    if columns is some(known) and cells.size != known.count {
-      sizes = "{cells.size.with_noun("cell", "cells")}, but the header has {known.count}"
-      message = "the row has {sizes}: {how_to_mend(reader.row, separator, known)}"
-      mistakes.push(Mistake { line: reader.line, message })
-      continue
-    }
-
-    if may_hide_row(reader.row, separator) {
-      advice = "remove any stray quote, or put the note on one line"
-      message = "a cell's quotes may take in another row: {advice}"
-      mistakes.push(Mistake { line: reader.line, message })
-      if columns is none { return mistakes }
-      continue
-    }
-
-    if columns is some(known) {
-      position = u32.of(entries.size) else panic("2^32 entries don't fit in memory")
-      entries.push(parse_row(cells, known, position)) catch e {
-        mistakes.push(Mistake { line: reader.line, message: e.message })
-      }
-    } else {
-      columns = parse_header(cells) catch e {
-        return [Mistake { line: reader.line, message: e.message }]
-      }
+    next = next_cells(edit reader, separator) catch e { return mistakes + [e] }
+    cells = next else return mistakes
+    position = u32.of(entries.size) else panic("2^32 entries don't fit in memory")
+    {
+      // A row that fails both checks is reported by its count, which always shows a mistake. Its
+      // quotes may be an honest note's.
+      check_cell_count(reader.row, separator, columns)
+      check_quotes(reader.row, separator)
+      entries.push(parse_row(cells, columns, position))
+    } catch e {
+      mistakes.push(Mistake { line: reader.line, message: e.message })
     }
   }
+}
 
-  if columns is none { return [Mistake { line: 1, message: "the list is empty" }] }
-  mistakes
+// Reads the first row that isn't blank. If that's a mistake, no other row can be read.
+fn read_header(edit reader: csv.Reader, separator: csv.Separator) -> Columns {
+  cells = next_cells(edit reader, separator)
+    else fail Mistake { line: 1, message: "the list is empty" }
+  {
+    // Quotes that take in a row can spoil a column's name too, so they're reported first.
+    check_quotes(reader.row, separator)
+    parse_header(cells)
+  } catch e {
+    fail Mistake { line: reader.line, message: e.message }
+  }
+}
+
+// Moves on to the next row that isn't blank, and returns its cells, or none at the end of the list.
+// Fails if the text isn't CSV, and then nothing more can be read.
+fn next_cells(edit reader: csv.Reader, separator: csv.Separator) -> List<Text>? {
+  loop {
+    has_row = reader.next() catch e { fail Mistake { line: e.line, message: "{e.kind.message()}" } }
+    if not has_row { return none }
+    cells = cells_of(reader.row, separator)
+    if not is_blank(cells) { return cells }
+  }
 }
 
 // The header decides, since a guess can be misled by the punctuation in an ignored column. If no
@@ -86,17 +82,14 @@ fn separator_of(text: Str) -> csv.Separator {
   separators.first_where(each => has_header(text, each)) else csv.guess_separator(text)
 }
 
+// This leaves out `check_quotes`, since a header with a stray quote still shows its separator.
 fn has_header(text: Str, separator: csv.Separator) -> Bool {
   source = as_csv(text, separator)
   var reader = csv.reader(source, separator)
-  loop {
-    has_row = reader.next() catch _ { false }
-    if not has_row { return false }
-    cells = cells_of(reader.row, separator)
-    if is_blank(cells) { continue }
-    _ = parse_header(cells) catch _ { return false }
-    return true
-  }
+  first = next_cells(edit reader, separator) catch _ { none }
+  cells = first else return false
+  _ = parse_header(cells) catch _ { return false }
+  true
 }
 
 // Between tabs, quotes are plain text, so this escapes them for the CSV reader.
@@ -118,8 +111,18 @@ fn is_blank(cells: [Text]) -> Bool { cells.all(cell => cell.is_empty()) }
 
 // Two stray quotes, such as ditto marks, make one cell of all that's between them. An honest note
 // can look just the same, so it's refused too.
-fn may_hide_row(row: [Text], separator: csv.Separator) -> Bool {
-  row.any(cell => has_line_break(cell) and cell.has(separator))
+fn check_quotes(row: [Text], separator: csv.Separator) {
+  if row.any(cell => has_line_break(cell) and cell.has(separator)) {
+    advice = "remove any stray quote, or put the note on one line"
+    fail BadRow { message: "a cell's quotes may take in another row: {advice}" }
+  }
+}
+
+// Once a cell is left out or split, any other can pass for the pinyin or the lesson.
+fn check_cell_count(row: [Text], separator: csv.Separator, columns: Columns) {
+  if row.size == columns.count { return }
+  sizes = "{row.size.with_noun("cell", "cells")}, but the header has {columns.count}"
+  fail BadRow { message: "the row has {sizes}: {how_to_mend(row, separator, columns)}" }
 }
 
 // Advice for a row that has more or fewer cells than its header.
