@@ -88,7 +88,10 @@ test "a list needs its header" {
 // A row of a generated list: a word, nothing, or a word with one thing wrong.
 type Fault = no_word | latin_word | extra_syllable | stray_tone | no_lesson | cut_short
 type Row = good(Word) | blank | bad(Word, Fault)
-type Sheet { rows: List<Row>, separator: Separator, first_column: u8, has_crlf: Bool }
+
+// How a generated list's lines are written. Its four columns are rotated to begin at
+// `first_column`.
+type Format { separator: Separator, first_column: u8, has_crlf: Bool }
 
 table Separator | text: Str {
   comma         | ","
@@ -114,17 +117,26 @@ fn Row.cells(self) -> List<Text> {
   cells
 }
 
-fn Sheet.line(self, cells: [Text], is_cut: Bool) -> Text {
+fn Format.line(self, cells: [Text], is_cut: Bool = false) -> Text {
   first = Int(@first_column) % 4
   turned = cells[first..] + cells[..first]
   turned[..if is_cut { 2 } else { 4 }].join(@separator.text) + if @has_crlf { "\r\n" } else { "\n" }
 }
 
-test "each row that isn't blank is added as it's written, or else reported" (sheet: Sheet) {
-  var text = sheet.line(["word", "pinyin", "note", "lesson"], false)
+fn Format.header(self, note: Str = "note") -> Text { @line(["word", "pinyin", note, "lesson"]) }
+
+fn Format.word_line(self, word: Word, note: Str) -> Text {
+  @line([word.characters(), word.pinyin(), note, "{word.lesson}"])
+}
+
+test "each row that isn't blank is added as it's written, or else reported" (
+  rows: List<Row>,
+  format: Format,
+) {
+  var text = format.header()
   var good = List<(Text, Text, Int)>(), bad_lines = List<Int>()
-  for index, row in sheet.rows {
-    text.add(sheet.line(row.cells(), row is :bad(_, :cut_short)))
+  for index, row in rows {
+    text.add(format.line(row.cells(), row is :bad(_, :cut_short)))
     match row {
       :good(word) => good.push((word.characters(), word.pinyin().replace(" ", ""), word.lesson))
       :bad(_, _) => bad_lines.push(index + 2)
@@ -200,22 +212,18 @@ type NotedRows = List<(Word, Note)> where it.size <= 4
 
 test "whatever its notes hold, a list that's accepted has every word in its own lesson" (
   rows: NotedRows,
-  separator: Separator,
-  first_column: u8,
-  has_crlf: Bool,
+  format: Format,
 ) {
-  sheet = Sheet { rows: [], separator, first_column, has_crlf }
-  var text = sheet.line(["word", "pinyin", "note", "lesson"], false)
+  var text = format.header()
   for (word, note) in rows {
-    typed = note.typed.replace("|", separator.text)
-    text.add(sheet.line([word.characters(), word.pinyin(), typed, "{word.lesson}"], false))
+    text.add(format.word_line(word, note.typed.replace("|", format.separator.text)))
   }
 
   var entries = List<Entry>()
   if read_into(edit entries, text).is_empty() {
     expect entries == samples.entries_from(rows.map(row => row.0))
   } else {
-    expect rows.any(row => not row.1.is_allowed(separator))
+    expect rows.any(row => not row.1.is_allowed(format.separator))
   }
 }
 
@@ -227,7 +235,7 @@ table Stray | typed: Str {
 }
 
 // Returns the row's line once for each way that a quote can stray into one of its cells.
-fn Sheet.with_stray_quote(self, row: Row) -> List<Text> {
+fn Format.with_stray_quote(self, row: Row) -> List<Text> {
   // After a quote, the two cells of a row that's cut short are just like the end of an honest note.
   is_cut = row is :bad(_, :cut_short)
   columns: List<Int> = if is_cut { [2] } else { [0, 1, 2, 3] }
@@ -243,15 +251,12 @@ test "no two stray quotes make a row vanish, even one with a mistake of its own"
   first: Word,
   second: Word,
   fault: Fault?,
-  separator: Separator,
-  first_column: u8,
-  has_crlf: Bool,
+  format: Format,
 ) {
-  sheet = Sheet { rows: [], separator, first_column, has_crlf }
-  header = sheet.line(["word", "pinyin", "note", "lesson"], false)
+  header = format.header()
   lower: Row = if fault is some(flaw) { :bad(second, flaw) } else { :good(second) }
-  for above in sheet.with_stray_quote(:good(first)) {
-    for below in sheet.with_stray_quote(lower) {
+  for above in format.with_stray_quote(:good(first)) {
+    for below in format.with_stray_quote(lower) {
       var entries = List<Entry>()
       is_refused = not read_into(edit entries, header + above + below).is_empty()
       expect is_refused or (fault is none and entries == samples.entries_from([first, second]))
@@ -341,23 +346,18 @@ test "a list's notes can have more commas than it has tabs" {
 
 type Separators = List<Separator> where it.size <= 12
 
-// A cell that's punctuated with the separators that the sheet doesn't use, so it needs no quotes.
-fn Sheet.punctuated(self, marks: [Separator]) -> Text {
+// A cell that's punctuated with the separators that the format doesn't use, so it needs no quotes.
+fn Format.punctuated(self, marks: [Separator]) -> Text {
   marks.filter(mark => mark != @separator).map(mark => "a{mark.text}").join("") + "z"
 }
 
 test "other separators in an ignored column don't change how a list is read" (
   heading: Separators,
   rows: List<(Word, Separators)>,
-  separator: Separator,
-  first_column: u8,
+  format: Format,
 ) {
-  sheet = Sheet { rows: [], separator, first_column, has_crlf: false }
-  var text = sheet.line(["word", "pinyin", sheet.punctuated(heading), "lesson"], false)
-  for (word, marks) in rows {
-    note = sheet.punctuated(marks)
-    text.add(sheet.line([word.characters(), word.pinyin(), note, "{word.lesson}"], false))
-  }
+  var text = format.header(format.punctuated(heading))
+  for (word, marks) in rows { text.add(format.word_line(word, format.punctuated(marks))) }
 
   var entries = List<Entry>()
   expect read_into(edit entries, text) == []
@@ -391,9 +391,9 @@ type Scraps = List<Scrap> where it.size <= 4
 type TabbedRow { word: Word, note: Scraps, has_quotes: Bool }
 
 // A line with these cells and a note, which is typed just as it is.
-fn Sheet.tabbed(self, cells: [Text], note: [Scrap], has_quotes: Bool) -> Text {
+fn Format.tabbed(self, cells: [Text], note: [Scrap], has_quotes: Bool) -> Text {
   typed = cells.map(cell => if has_quotes { "\"{cell}\"" } else { cell })
-  @line([typed[0], typed[1], note.map(scrap => scrap.text).join(""), typed[2]], false)
+  @line([typed[0], typed[1], note.map(scrap => scrap.text).join(""), typed[2]])
 }
 
 test "a tab-separated list has a row for each line, whatever quotes its notes hold" (
@@ -403,11 +403,11 @@ test "a tab-separated list has a row for each line, whatever quotes its notes ho
   first_column: u8,
   has_crlf: Bool,
 ) {
-  sheet = Sheet { rows: [], separator: :tab, first_column, has_crlf }
-  var text = sheet.tabbed(["word", "pinyin", "lesson"], heading, has_quotes)
+  format = Format { separator: :tab, first_column, has_crlf }
+  var text = format.tabbed(["word", "pinyin", "lesson"], heading, has_quotes)
   for row in rows {
     cells: List<Text> = [row.word.characters(), row.word.pinyin(), "{row.word.lesson}"]
-    text.add(sheet.tabbed(cells, row.note, row.has_quotes))
+    text.add(format.tabbed(cells, row.note, row.has_quotes))
   }
 
   var entries = List<Entry>()
