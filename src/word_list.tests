@@ -35,8 +35,6 @@ test "positions go on from one list to the next" {
   expect entries.map(entry => entry.position) == [0, 1, 2, 3]
 }
 
-const mend_joined_rows = "remove any stray quote, and give each row one cell for each column"
-
 test "every bad row is reported with its line" {
   text = """
     word,pinyin,lesson
@@ -154,6 +152,103 @@ fn with_digits(reading: [Syllable]) -> Text {
   reading.map(each => "{each.spelling.utf8_lossy()}{each.tone.number}").join("")
 }
 
+// Slipped rows, which have more or fewer cells than their header.
+
+// What becomes of a cell, where _ stands for what it held.
+table Slip  | cells: List<Text> {
+  in_place  | ["_"]
+  left_out  | []
+  split     | ["_", "_"]
+  split_off | ["_", ""]
+}
+
+// Every order of these columns.
+fn orders_of(names: [Text]) -> List<List<Text>> {
+  if names.is_empty() { return [[]] }
+  names.flat_map(first => {
+    orders_of(names.filter(name => name != first)).map(rest => [first] + rest)
+  })
+}
+
+test "in any order of columns, a row is built only if none of its cells has slipped" {
+  slip = each(Slip.all)
+  separator = each(Separator.all).text
+
+  // The ignored cells could pass for a lesson and for pinyin.
+  row = Map.of_pairs([
+    ("word", "好"),
+    ("pinyin", "hǎo"),
+    ("lesson", "9"),
+    ("page", "12"),
+    ("english", "man"),
+  ])
+  for header in orders_of(row.map((name, _) => Text(name))) {
+    for slipped in header {
+      cells = header.flat_map(name => {
+        held = row.get(name) else panic("the header has the row's names")
+        (if name == slipped { slip } else { :in_place }).cells.map(cell => cell.replace("_", held))
+      })
+
+      text = "{header.join(separator)}\n{cells.join(separator)}\n{separator}\n"
+      if slip == :in_place {
+        expect (text, rows_in(text)) == (text, ["好,hǎo,9"])
+      } else {
+        counts = "2: the row has {cells.size} cells, but the header has 5"
+        expect (text, mistakes_in(text).map(each => each.starts_with(counts))) == (text, [true])
+      }
+    }
+  }
+}
+
+test "a long row is a mistake, with advice that suits the list's separator" {
+  (separator, advice) = each(
+    (",", "remove any extra cell, put quotes around a cell that has a comma"),
+    (";", "remove any extra cell, put quotes around a cell that has a semicolon"),
+    ("\t", "remove any extra cell or tab"),
+  )
+  (text, size) = each(
+    ("word,pinyin,lesson\n千,qiān,7,12\n", 4),
+    ("word,pinyin,lesson\n千,qiān,7,", 4),
+    ("word,pinyin,lesson,english\n千,qiān,7,1,000\n", 5),
+    ("word,pinyin,english,lesson\n千,qiān,1,000,7\n", 5),
+    ("word,pinyin,english,lesson\n千,qiān,thousand,7,elfu\n", 5),
+    ("lesson,word,pinyin\n1,好,hǎo,hào\n", 4),
+  )
+  counts = "the row has {size} cells, but the header has {size - 1}"
+  expect mistakes_in(text.replace(",", separator))
+    == ["2: {counts}: {advice}, or give each row its own line"]
+}
+
+test "a slipped row with a line break is reported by its count, with advice about stray quotes" {
+  (text, size) = each(
+    // A ditto mark ends one row, and another begins the next.
+    ("lesson,word,pinyin,note\n1,好,hǎo,\"\n\",妈,mā,mother\n", 7),
+    ("word,pinyin,lesson,note\n好,hǎo,1,\"\n\",hào,6\n", 6),
+    // These have a note of two lines. With its comma, the second would fail `check_quotes` too.
+    ("word,pinyin,lesson,note\n好,hǎo,1,\"good\nwell\",nzuri\n", 5),
+    ("word,pinyin,lesson,note\n好,hǎo,1,\"good,\nwell\",nzuri\n", 5),
+  )
+  advice = "remove any stray quote, and give each row one cell for each column"
+  expect mistakes_in(text) == ["2: the row has {size} cells, but the header has 4: {advice}"]
+}
+
+test "a header's unnamed columns count, and a blank row can have any number of cells" {
+  expect rows_in("word,pinyin,lesson,\n,\n好,hǎo,1,\n, ,,,,\n") == ["好,hǎo,1"]
+  expect mistakes_in("word,pinyin,lesson,\n好,hǎo,1\n")
+    == ["2: the row has 3 cells, but the header has 4: {mend_short_row}"]
+}
+
+// Quotes, and the rows that stray ones could hide.
+
+test "quotes keep a comma or a line break in its cell" {
+  text = each(
+    "word,pinyin,lesson,note,swahili\n好,hǎo,1,\"good\nwell\",nzuri\n\"\n\",,,,,\n",
+    "word,pinyin,lesson,note,page,unit\n好,hǎo,1,\"good\nwell\",12,3\n",
+  )
+  expect rows_in(text) == ["好,hǎo,1"]
+  expect rows_in("word,pinyin,english,lesson,page\n千,qiān,\"1,000\",7,12\n") == ["千,qiān,7"]
+}
+
 const hidden =
   "a cell's quotes may take in another row: remove any stray quote, or put the note on one line"
 
@@ -164,21 +259,8 @@ test "a stray quote doesn't take the rows after it into its cell" {
   expect mistakes_in("word,pinyin,lesson,\"note\n寸,cùn,1,1.3\"\n") == ["1: {hidden}"]
 }
 
-test "a ditto mark that ends a row, and one that begins the next, don't join them" {
-  expect mistakes_in("lesson,word,pinyin,note\n1,好,hǎo,\"\n\",妈,mā,mother\n")
-    == ["2: the row has 7 cells, but the header has 4: {mend_joined_rows}"]
-  expect mistakes_in("word,pinyin,lesson,note\n好,hǎo,1,\"\n\",hào,6\n")
-    == ["2: the row has 6 cells, but the header has 4: {mend_joined_rows}"]
-}
-
-test "a note can have a line break, but only in a row that has the header's number of cells" {
-  text = each(
-    "word,pinyin,lesson,note,swahili\n好,hǎo,1,\"good\nwell\",nzuri\n\"\n\",,,,,\n",
-    "word,pinyin,lesson,note,page,unit\n好,hǎo,1,\"good\nwell\",12,3\n",
-  )
-  expect rows_in(text) == ["好,hǎo,1"]
-  expect mistakes_in("word,pinyin,lesson,note\n好,hǎo,1,\"good{each("", ",")}\nwell\",nzuri\n")
-    == ["2: the row has 5 cells, but the header has 4: {mend_joined_rows}"]
+test "a header's stray quote is reported before the column that it spoils" {
+  expect mistakes_in("word,pinyin,\"lesson\n寸,cùn,1\"\n") == ["1: {hidden}"]
 }
 
 test "a note can have a line break or the list's separator, but not both" {
@@ -264,80 +346,7 @@ test "no two stray quotes make a row vanish, even one with a mistake of its own"
   }
 }
 
-// What becomes of a cell, where _ stands for what it held.
-table Slip  | cells: List<Text> {
-  in_place  | ["_"]
-  left_out  | []
-  split     | ["_", "_"]
-  split_off | ["_", ""]
-}
-
-// Every order of these columns.
-fn orders_of(names: [Text]) -> List<List<Text>> {
-  if names.is_empty() { return [[]] }
-  names.flat_map(first => {
-    orders_of(names.filter(name => name != first)).map(rest => [first] + rest)
-  })
-}
-
-test "in any order of columns, a row is built only if none of its cells has slipped" {
-  slip = each(Slip.all)
-  separator = each(Separator.all).text
-
-  // The ignored cells could pass for a lesson and for pinyin.
-  row = Map.of_pairs([
-    ("word", "好"),
-    ("pinyin", "hǎo"),
-    ("lesson", "9"),
-    ("page", "12"),
-    ("english", "man"),
-  ])
-  for header in orders_of(row.map((name, _) => Text(name))) {
-    for slipped in header {
-      cells = header.flat_map(name => {
-        held = row.get(name) else panic("the header has the row's names")
-        (if name == slipped { slip } else { :in_place }).cells.map(cell => cell.replace("_", held))
-      })
-
-      text = "{header.join(separator)}\n{cells.join(separator)}\n{separator}\n"
-      if slip == :in_place {
-        expect (text, rows_in(text)) == (text, ["好,hǎo,9"])
-      } else {
-        counts = "2: the row has {cells.size} cells, but the header has 5"
-        expect (text, mistakes_in(text).map(each => each.starts_with(counts))) == (text, [true])
-      }
-    }
-  }
-}
-
-test "a comma in a note doesn't change the word's lesson" {
-  row = each("千,qiān,1,000,7", "千,qiān,thousand,7,elfu")
-  expect lines_refused("word,pinyin,english,lesson\n{row}\n") == [2]
-  expect rows_in("word,pinyin,english,lesson,page\n千,qiān,\"1,000\",7,12\n") == ["千,qiān,7"]
-}
-
-test "a long row is a mistake, with advice that suits the list's separator" {
-  (separator, advice) = each(
-    (",", "remove any extra cell, put quotes around a cell that has a comma"),
-    (";", "remove any extra cell, put quotes around a cell that has a semicolon"),
-    ("\t", "remove any extra cell or tab"),
-  )
-  (text, size) = each(
-    ("word,pinyin,lesson\n千,qiān,7,12\n", 4),
-    ("word,pinyin,lesson\n千,qiān,7,", 4),
-    ("word,pinyin,lesson,english\n千,qiān,7,1,000\n", 5),
-    ("lesson,word,pinyin\n1,好,hǎo,hào\n", 4),
-  )
-  counts = "the row has {size} cells, but the header has {size - 1}"
-  expect mistakes_in(text.replace(",", separator))
-    == ["2: {counts}: {advice}, or give each row its own line"]
-}
-
-test "a header's unnamed columns count, and a blank row can have any number of cells" {
-  expect rows_in("word,pinyin,lesson,\n,\n好,hǎo,1,\n, ,,,,\n") == ["好,hǎo,1"]
-  expect mistakes_in("word,pinyin,lesson,\n好,hǎo,1\n")
-    == ["2: the row has 3 cells, but the header has 4: {mend_short_row}"]
-}
+// Telling the separator from the punctuation in a note.
 
 test "a list's notes can have more commas than it has tabs" {
   header = "word\tpinyin\tlesson\tmeaning in English, Swahili, Kikuyu, Luo, Kamba"
@@ -363,6 +372,8 @@ test "other separators in an ignored column don't change how a list is read" (
   expect read_into(edit entries, text) == []
   expect entries == samples.entries_from(rows.map(row => row.0))
 }
+
+// Tab-separated lists, where quotes are plain text.
 
 test "between tabs, only a pair of quotes around a whole cell is taken off" {
   header = "word\tpinyin\tlesson\n"
