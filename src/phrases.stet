@@ -5,6 +5,7 @@ import ./ranking { leads_to, place_after }
 import ./sentences { Sentence }
 import ./shortlist
 import ./spans { Place, Span }
+import ./spelled_out { is_spelled_out_from }
 import ./syllables { Syllable }
 import ./words { Entry, Lesson }
 
@@ -41,7 +42,7 @@ pub fn compose(learned: [Entry], sentence: Sentence, limit: Limit) -> Answer {
   }
 
   // Letters that are spelled out never stand for initials.
-  claim if result is :offered(phrases, _) and syllables.is_spelled_out_from(sentence.letters, 0) {
+  claim if result is :offered(phrases, _) and is_spelled_out_from(sentence.letters, 0) {
     every phrase in phrases { phrase.initials == 0 }
   }
 
@@ -52,7 +53,7 @@ pub fn compose(learned: [Entry], sentence: Sentence, limit: Limit) -> Answer {
   count = limit + 1  // One more than the limit shows whether it cuts any off.
   candidates = shortlist.of(learned, sentence.letters, count)
   is_in_full = spans.spelled_in_full(sentence, candidates)
-  is_spelled_out = syllables.spelled_out_from(sentence.letters)
+  is_spelled_out = spelled_out.from_each_letter(sentence.letters)
   has_complete = is_in_full[Place { at: sentence.letters.size }.index()]
 
   // Only the letters decide this, so that learning a word can't take a phrase away.

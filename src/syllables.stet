@@ -8,9 +8,9 @@ pub const max_spelling_size = 6  // As in zhuang.
 // Every syllable without its tone, with v for ü. The last line has the interjections that have no
 // vowel, and the r of 哪儿.
 const spellings_text: [u8] = embed "spellings.txt"
-const spellings: Set<List<u8>> = Set.of(spellings_text.words().map(word => copy word))
+pub const spellings: Set<List<u8>> = Set.of(spellings_text.words().map(word => copy word))
 
-const vowels = ascii_set("aeiouv")
+pub const vowels = ascii_set("aeiouv")
 
 pub type Spelling = List<u8> where 1 <= it.size <= max_spelling_size
 
@@ -141,49 +141,6 @@ fn tone_of(piece: [Letter]) -> Tone {
   tone
 }
 
-// Says, for each position up to the end, whether the letters from there on are spelled out: they
-// can all be cut into syllables that have a vowel, with none across a break. Each may end in the r
-// of 儿. Tones are ignored.
-pub fn spelled_out_from(typed: [Letter]) -> List<Bool> {
-  claim result.size == typed.size + 1
-  claim every start in 0..=typed.size { result[start] == is_spelled_out_from(typed, start) }
-
-  var is_spelled_out = List.filled(typed.size + 1, false)
-  is_spelled_out[typed.size] = true
-  for start in reverse 0..typed.size {
-    invariant every at in 0..=typed.size {
-      is_spelled_out[at] == (at >= start and is_spelled_out_from(typed, at))
-    }
-
-    for end in start + 1..min(start + max_spelling_size + 1, typed.size) + 1 {
-      invariant is_spelled_out[start] == any cut in start + 1..end {
-        is_spoken_syllable(typed[start..cut]) and is_spelled_out_from(typed, cut)
-      }
-
-      if is_spelled_out[end] and spells_syllable(typed[start..end]) { is_spelled_out[start] = true }
-    }
-  }
-
-  is_spelled_out
-}
-
-// One r of 儿 can end a syllable, but doesn't count alone. Nor do the interjections with no vowel.
-fn spells_syllable(piece: [Letter]) -> Bool {
-  require 1 <= piece.size <= max_spelling_size + 1
-  claim result == is_spoken_syllable(piece)
-
-  before_last = piece[..piece.size - 1]
-  before_last.all(letter => not letter.ends_syllable)
-    and (spells_with_vowel(piece)
-      or (piece[piece.size - 1].ascii == 'r' and spells_with_vowel(before_last)))
-}
-
-fn spells_with_vowel(piece: [Letter]) -> Bool {
-  piece.size <= max_spelling_size
-    and piece.any(letter => vowels.has(letter.ascii))
-    and spellings.has(piece.map(letter => letter.ascii))
-}
-
 // Writes a reading with tone marks, as in "nǐ hǎo". The r of 儿 joins the syllable before it.
 pub fn with_marks(reading: [Syllable]) -> Text {
   var text = ""
@@ -206,31 +163,6 @@ fn marked_position(spelling: [u8]) -> Int {
     else spelling.find('o')
     else spelling.find_last_where(letter => vowels.has(letter))
   vowel else if spelling.starts_with("h") { 1 } else { 0 }
-}
-
-// Whether the letters from `start` on are spelled out, for the claims.
-pub spec fn is_spelled_out_from(typed: [Letter], start: Int) -> Bool {
-  decreases typed.size - start
-
-  start == typed.size or any end in start + 1..=typed.size {
-    start >= 0 and is_spoken_syllable(typed[start..end]) and is_spelled_out_from(typed, end)
-  }
-}
-
-// A full syllable may end in one r of 儿, with no break before it.
-spec fn is_spoken_syllable(piece: [Letter]) -> Bool {
-  is_full_syllable(piece)
-    or (piece.size >= 2
-      and piece[piece.size - 1].ascii == 'r'
-      and not piece[piece.size - 2].ends_syllable
-      and is_full_syllable(piece[..piece.size - 1]))
-}
-
-spec fn is_full_syllable(piece: [Letter]) -> Bool {
-  piece.size <= max_spelling_size
-    and spellings.has(piece.map(letter => letter.ascii))
-    and (any letter in piece { vowels.has(letter.ascii) })
-    and every at in 0..piece.size - 1 { not piece[at].ends_syllable }
 }
 
 // How a reading is written, for the claims.
