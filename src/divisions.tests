@@ -1,5 +1,7 @@
+import ./listed_pinyin
+
 fn initials(typed: Str, pinyin: Str) -> Int? {
-  fewest_initials(letters.parse(typed), syllables.parse_reading(pinyin))
+  fewest_initials(letters.parse(typed), listed_pinyin.parse_reading(pinyin))
 }
 
 test "the same letters can be divided for different words" {

@@ -3,7 +3,8 @@
 import csv
 import unicode
 import ./letters { NotPinyin }
-import ./syllables { BadReading, Syllable }
+import ./listed_pinyin { BadReading }
+import ./syllables { Syllable }
 import ./words { Entry, Lesson }
 
 pub data Mistake { line: Int, message: Text }
@@ -163,7 +164,7 @@ fn find_column(cells: [Text], name: Str) -> Int {
 fn parse_row(cells: [Text], columns: Columns, position: u32) -> Entry {
   claim if succeeds {
     result.characters == words.characters_of(cells[columns.word])
-      and result.reading == syllables.parse_reading(cells[columns.pinyin])
+      and result.reading == listed_pinyin.parse_reading(cells[columns.pinyin])
       and cells[columns.lesson].parse_digits(10) is some(lesson)
       and lesson == result.lesson
       and result.position == position
@@ -197,7 +198,7 @@ fn parse_word(word: Str) -> List<Char> {
 }
 
 fn parse_pinyin(pinyin: Str) -> List<Syllable> {
-  syllables.parse_reading(pinyin) catch e {
+  listed_pinyin.parse_reading(pinyin) catch e {
     reason = match e {
       NotPinyin(:two_tones) => "has two tones on one syllable, and the tones differ"
       NotPinyin(problem) => problem.message
