@@ -1,10 +1,10 @@
 // Decides which phrases to offer for a sentence, or where the student is stuck.
 import ./divisions { divides }
 import ./letters { Letter }
-import ./ranking { leads_to, place_after }
+import ./ranking { leads_to, end_of_path }
 import ./sentences { Sentence }
 import ./shortlist
-import ./spans { Place, Span }
+import ./spans { PlaceSet, Span }
 import ./spelled_out { is_spelled_out_from }
 import ./syllables { Syllable }
 import ./words { Entry, Lesson }
@@ -52,22 +52,41 @@ pub fn compose(learned: [Entry], sentence: Sentence, limit: Limit) -> Answer {
 
   count = limit + 1  // One more than the limit shows whether it cuts any off.
   candidates = shortlist.of(learned, sentence.letters, count)
-  is_in_full = spans.spelled_in_full(sentence, candidates)
-  is_spelled_out = spelled_out.from_each_letter(sentence.letters)
-  has_complete = is_in_full[Place { at: sentence.letters.size }.index()]
+  reached = spans.reached_in_full(sentence, candidates)
+  is_rest_spelled_out = spelled_out.from_each_letter(sentence.letters)
 
-  // Only the letters decide this, so that learning a word can't take a phrase away.
-  allows_initials = not is_spelled_out[0]
-  if not (allows_initials or has_complete) { return :stuck(stuck_at(is_in_full, is_spelled_out)) }
+  // Only the letters decide about initials, so that learning a word can't take a phrase away.
+  var phrases = if is_rest_spelled_out[0] {
+    best_complete(sentence, candidates, count, reached)
+  } else {
+    ranking.best(sentence, candidates, count, _ => true).map(found => phrase_of(found, candidates))
+  }
 
-  best = ranking.best(sentence, candidates, count, index => allows_initials or is_in_full[index])
-  if best.is_empty() { return :stuck(stuck_at(is_in_full, is_spelled_out)) }
-
-  var phrases = best.map(found => phrase_of(found, candidates))
-  if not allows_initials { phrases.retain(phrase => phrase.initials == 0) }
+  if phrases.is_empty() { return :stuck(stuck_at(reached, is_rest_spelled_out)) }
   has_more = phrases.size > limit
   phrases.truncate(limit)
   :offered(phrases, has_more)
+}
+
+// Returns the best `count` of the phrases that have no initials.
+fn best_complete(
+  sentence: Sentence,
+  learned: [Entry],
+  count: Size,
+  reached: PlaceSet,
+) -> List<Phrase> {
+  claim every phrase in result {
+    fits(phrase, learned, sentence.letters) and phrase.initials == 0
+  }
+
+  // A complete phrase has no other places than these, so keeping to them only saves time.
+  best = ranking.best(sentence, learned, count, place => reached.has(place))
+  var phrases = best.map(found => phrase_of(found, learned))
+
+  // Filtering this late loses nothing. The fewest initials rank first, so a phrase with initials is
+  // among the best only if every complete one is too.
+  phrases.retain(phrase => phrase.initials == 0)
+  phrases
 }
 
 fn phrase_of(found: [Span], learned: [Entry]) -> Phrase {
@@ -93,12 +112,11 @@ fn phrase_of(found: [Span], learned: [Entry]) -> Phrase {
 
 // Returns the longest beginning that's spelled in full and whose rest is spelled out, or else
 // simply the longest.
-fn stuck_at(is_in_full: [Bool], is_spelled_out: [Bool]) -> Size {
+fn stuck_at(reached: PlaceSet, is_rest_spelled_out: [Bool]) -> Size {
   var longest: Size? = none
-  for index in reverse 0..is_in_full.size {
-    if not is_in_full[index] { continue }
-    at = Place.of_index(index).at
-    if is_spelled_out[at] { return at }
+  for at in reverse 0..is_rest_spelled_out.size {
+    if not reached.has_any_at(at) { continue }
+    if is_rest_spelled_out[at] { return at }
     if longest is none { longest = at }
   }
 
@@ -144,13 +162,13 @@ proof fn path_divides(typed: [Letter], learned: [Entry], path: [Span], end: Int,
   require leads_to(typed, learned, path, end), placed.size == path.size
   require every at, span in path { learned.get(span.word) == placed[at].entry }
   claim divides(typed, end, reading_of(placed), path.sum(span => span.initials))
-  claim spans.can_follow(typed, reading_of(placed), place_after(path))
+  claim spans.can_follow(typed, reading_of(placed), end_of_path(path))
 
   last = path.last() else return
   earlier = path[..path.size - 1]
   before = placed[..path.size - 1]
   reading = placed[path.size - 1].entry.reading
-  from = place_after(earlier)
+  from = end_of_path(earlier)
   path_divides(typed, learned, earlier, from.at, before)
   spans.joins_up(
     typed,

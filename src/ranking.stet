@@ -28,26 +28,29 @@ type Endings { numbers: Map<(Char, Syllable, Size), Size> = Map() }
 type Table { ways: List<List<Kept>> }
 
 // Returns the words of up to `count` phrases, best first. Of two words, the one that's earlier in
-// `learned` is the better. A word may begin at the places whose index `can_begin` allows.
+// `learned` is the better. A phrase's words begin and end only at places that `is_allowed`.
 pub fn best(
   sentence: Sentence,
   learned: [Entry],
   count: Size,
-  can_begin: fn(Size) -> Bool,
+  is_allowed: fn(Place) -> Bool,
 ) -> List<List<Span>> {
   claim every path in result {
     leads_to(sentence.letters, learned, path, sentence.letters.size)
   }
 
-  end = Place { at: sentence.letters.size }.index()
+  end = Place { at: sentence.letters.size }
+  if not is_allowed(end) { return [] }
+
   var table = Table { ways: List.filled(spans.place_count(sentence), List<Kept>()) }
   var endings = Endings {}
-  table.ways[end] = [Kept { way: Way {}, ending: 0 }]
-  for index in reverse 0..end {
+  table.ways[end.index()] = [Kept { way: Way {}, ending: 0 }]
+  for index in reverse 0..end.index() {
     invariant table.is_sound(sentence.letters, learned)
 
-    if not can_begin(index) { continue }
-    first_words = spans.starting_at(sentence, learned, Place.of_index(index))
+    place = Place.of_index(index)
+    if not is_allowed(place) { continue }
+    first_words = spans.starting_at(sentence, learned, place)
     table.ways[index] = table.merge(first_words, learned, count, edit endings)
   }
 
@@ -130,8 +133,8 @@ fn Table.spans_of(self, way: Way) -> List<Span> {
   while next is some(step) {
     invariant every typed: List<Letter>, learned: List<Entry> {
       if @is_sound(typed, learned) and goes_on(typed, learned, Place { at: 0 }, way.step) {
-        leads_to(typed, learned, found, place_after(found).at)
-          and goes_on(typed, learned, place_after(found), next)
+        leads_to(typed, learned, found, end_of_path(found).at)
+          and goes_on(typed, learned, end_of_path(found), next)
       }
     }
 
@@ -159,11 +162,11 @@ pub spec fn leads_to(typed: [Letter], learned: [Entry], path: [Span], end: Int) 
   last = path.last() else return end == 0
   earlier = path[..path.size - 1]
   last.to.at == end
-    and is_span(typed, learned, place_after(earlier), last)
-    and leads_to(typed, learned, earlier, place_after(earlier).at)
+    and is_span(typed, learned, end_of_path(earlier), last)
+    and leads_to(typed, learned, earlier, end_of_path(earlier).at)
 }
 
-pub spec fn place_after(path: [Span]) -> Place { path.last()?.to else Place { at: 0 } }
+pub spec fn end_of_path(path: [Span]) -> Place { path.last()?.to else Place { at: 0 } }
 
 spec fn Table.is_sound(self, typed: [Letter], learned: [Entry]) -> Bool {
   every index, ways in @ways {

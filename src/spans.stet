@@ -20,7 +20,17 @@ pub fn Place.of_index(index: Size) -> Place { Place { at: index / 2, lends_tone:
 
 pub fn place_count(sentence: Sentence) -> Size { 2 * (sentence.letters.size + 1) }
 
-fn place_after(typed: [Letter], at: Size, word: Entry) -> Place {
+// Some of one sentence's places.
+pub type PlaceSet { by_index: List<Bool> }
+
+pub fn PlaceSet.has(self, place: Place) -> Bool { @by_index[place.index()] }
+
+// Whether it has either of the two places that come after this many letters.
+pub fn PlaceSet.has_any_at(self, at: Size) -> Bool {
+  @has(Place { at }) or @has(Place { at, lends_tone: true })
+}
+
+fn place_after_word(typed: [Letter], at: Size, word: Entry) -> Place {
   tone = word.reading[word.reading.size - 1].tone
   Place { at, lends_tone: typed.get(at) is some(next) and next.ascii == 'r' and next.tone == tone }
 }
@@ -61,15 +71,15 @@ pub fn starting_at(sentence: Sentence, learned: [Entry], from: Place) -> List<Sp
 
     for cut in cuts {
       if sentence.punctuation[from.at..cut.end - 1].any(mark => mark is not none) { continue }
-      found.push(Span { word, to: place_after(typed, cut.end, entry), initials: cut.initials })
+      found.push(Span { word, to: place_after_word(typed, cut.end, entry), initials: cut.initials })
     }
   }
 
   found
 }
 
-// Says, by each place's index, whether words can spell all the letters before it in full.
-pub fn spelled_in_full(sentence: Sentence, learned: [Entry]) -> List<Bool> {
+// Returns the places that words can lead to from the start, with no initials.
+pub fn reached_in_full(sentence: Sentence, learned: [Entry]) -> PlaceSet {
   var is_reached = List.filled(place_count(sentence), false)
   is_reached[0] = true
   for index in 0..is_reached.size {
@@ -79,7 +89,7 @@ pub fn spelled_in_full(sentence: Sentence, learned: [Entry]) -> List<Bool> {
     }
   }
 
-  is_reached
+  PlaceSet { by_index: is_reached }
 }
 
 // Does what divisions.advance does, but into a list that's used again. This can run for each

@@ -43,11 +43,12 @@ test "a word takes just the letters that a lookup would give it" (word: Word, ta
   }
 }
 
-test "a place is spelled in full only if words lead to it with no initials" {
+test "a place is reached in full only if words lead to it with no initials" {
   learned = entries_of(["哪,nǎ,1", "安,ān,1", "南,nán,1"])
-  is_reached = spelled_in_full(sentences.parse("nannar3"), learned)
-  places = List.filled_by(is_reached.size, index => Place.of_index(index))
-  expect places.filter(place => is_reached[place.index()])
+  sentence = sentences.parse("nannar3")
+  reached = reached_in_full(sentence, learned)
+  places = List.filled_by(place_count(sentence), index => Place.of_index(index))
+  expect places.filter(place => reached.has(place))
     == [Place { at: 0 }, Place { at: 2 }, Place { at: 3 }, Place { at: 5, lends_tone: true }]
 }
 
