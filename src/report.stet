@@ -26,13 +26,8 @@ pub fn of_offers(ranked: [Offer]) -> Text {
 
   var rows = List<List<Text>>()
   for index, offer in ranked {
-    rows.push([
-      "{index + 1}",
-      offer.entry.word(),
-      syllables.with_marks(offer.entry.reading),
-      "lesson {offer.entry.lesson}",
-      if offer.initials == 0 { "complete" } else { "initials" },
-    ])
+    entry = offer.entry
+    rows.push(ranked_row(index + 1, entry.word(), entry.reading, entry.lesson, offer.initials))
   }
 
   unicode.format_table(rows, [:right])
@@ -53,16 +48,23 @@ pub fn of_phrases(ranked: [Phrase], sentence: Sentence) -> Text {
 
   var rows = List<List<Text>>()
   for index, phrase in ranked {
-    rows.push([
-      "{index + 1}",
-      phrase.text(sentence),
-      syllables.with_marks(phrase.reading()),
-      "lesson {phrase.lesson()}",
-      if phrase.initials == 0 { "complete" } else { "initials" },
-    ])
+    text = phrase.text(sentence)
+    rows.push(ranked_row(index + 1, text, phrase.reading(), phrase.lesson(), phrase.initials))
   }
 
   unicode.format_table(rows, [:right])
+}
+
+// The cells that a word or a phrase is offered in.
+fn ranked_row(
+  rank: Int,
+  take text: Text,
+  reading: [Syllable],
+  lesson: Lesson,
+  initials: Int,
+) -> List<Text> {
+  label = if initials == 0 { "complete" } else { "initials" }
+  ["{rank}", text, syllables.with_marks(reading), "lesson {lesson}", label]
 }
 
 // A row for each reading, in the order they're taught, with its first lesson and its words.
