@@ -12,8 +12,11 @@ pub data Entry {
   position: u32,  // Where it came in the teacher's lists, counting from 0.
 } where characters.size == reading.size and reading.size > 0
 
-// The radicals that NFKC leaves alone, each followed by its character. The pairs are Unicode's
-// Equivalent_Unified_Ideograph, less those whose character is above U+FFFF, which few fonts have.
+// The radicals that NFKC gets wrong for a class, each followed by its character.
+// - NFKC leaves most of them alone. Those pairs are Unicode's Equivalent_Unified_Ideograph, less
+//   the ones whose character is above U+FFFF, which few fonts have.
+// - The last line has three that NFKC would make 戶, 黃 and 靑, though they're printed like the
+//   simplified forms.
 const radicals_text: Str = embed "radicals.txt"
 
 const radicals: Map<Char, Char> =
@@ -22,9 +25,9 @@ const radicals: Map<Char, Char> =
 // Text that's copied from a PDF often has a radical, such as ⼈, where 人 was meant. They look the
 // same, so a character's readings would otherwise be split between the two.
 pub fn characters_of(word: Str) -> List<Char> {
-  // NFKC would make these radicals 戶, 黃 and 靑, though they're printed like the simplified forms.
-  simplified = word.replace("\u{2f3e}", "户").replace("\u{2fc8}", "黄").replace("\u{2fad}", "青")
-  unicode.nfkc(simplified).char_list().map(character => radicals.get(character) else character)
+  var replaced = ""
+  for character in word.chars { replaced.push_char(radicals.get(character) else character) }
+  unicode.nfkc(replaced).char_list()
 }
 
 pub fn Entry.word(self) -> Text {
