@@ -143,6 +143,13 @@ fn set_tone(edit letters: List<Letter>, tone: Tone) {
   last.tone = tone
 }
 
+// Writes letters without their tones or breaks.
+pub fn plain_text(letters: [Letter]) -> Text {
+  var text = ""
+  for letter in letters { text.push_char(Char(letter.ascii)) }
+  text
+}
+
 // What written pinyin means, for the claims.
 
 spec fn is_letter(symbol: Char) -> Bool { symbol is 'a'..='z' }

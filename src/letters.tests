@@ -35,6 +35,10 @@ test "ü can be written in three ways" {
   expect shown(each("qu", "qü", "qv")) == "qu"
 }
 
+test "plain text has just the letters, with v for ü" {
+  expect plain_text(parse("Nǚ'ér2 qù")) == "nverqu"
+}
+
 test "what isn't pinyin is refused, so that no tone is ever dropped" {
   expect parse(each("", " ", "''")) fails :empty
   expect parse(each("你", "ni!", "hăo", ":", "a:", "u':", "ni\thao")) fails :unknown_symbol

@@ -21,7 +21,7 @@ import ./words { Entry, Lesson }
 type Command =
   | build(lists: Lists, Build)  // make a dictionary from CSV or TSV word lists
   | lookup(dictionary: cli.File, pinyin: Text, Lookup)  // offer words for pinyin, best first
-  | phrase(dictionary: cli.File, pinyin: Text, Compose)  // put learned words together, best first
+  | phrase(dictionary: cli.File, pinyin: Text, Phrase)  // put learned words together, best first
   | readings(dictionary: cli.File, character: Text, Readings)  // list a character's readings
 
 type Lists = List<cli.File> where it.size > 0
@@ -35,7 +35,7 @@ data Lookup {
   focus: Lesson?,  // put this lesson's words first, though never initials before a full spelling
 }
 
-data Compose {
+data Phrase {
   lesson: Lesson,     // the lesson that the class has reached
   focus: Lesson?,     // prefer this lesson's words, after fewest initials and fewest words
   limit: Limit = 10,  // show the best N phrases
@@ -48,7 +48,7 @@ data Readings {
 Command is cli.Cli
 Build is cli.Cli { out as "-o --out" }
 Lookup is cli.Cli { lesson as "-l --lesson" }
-Compose is cli.Cli { lesson as "-l --lesson" }
+Phrase is cli.Cli { lesson as "-l --lesson" }
 Readings is cli.Cli { lesson as "-l --lesson" }
 
 type Failure { message: Text }
@@ -236,7 +236,7 @@ fn phrase(source: cli.File, pinyin: Str, lesson: Lesson, focus: Lesson?, limit: 
   entries = dictionary.open(file).entries() catch e { fail unreadable(source, e) }
   match phrases.compose(phrases.learned_words(entries, lesson, focus), sentence, limit) {
     :stuck(at) => {
-      rest = sentence.letters[at..].map(letter => "{Char(letter.ascii)}").join("")
+      rest = letters.plain_text(sentence.letters[at..])
       stop(exit_not_found, "no phrase up to lesson {lesson} fits: stuck at \"{rest}\"")
     }
     :offered(ranked, has_more) => {
