@@ -1,38 +1,35 @@
-// Writes each letter, then its tone's number if it has one, then a bar if it ends a syllable.
-fn shown(text: Str) -> Text {
-  var output = ""
-  for letter in parse(text) {
-    output.push_char(Char(letter.ascii))
-    if letter.tone is some(tone) { output.add("{tone.number}") }
-    if letter.ends_syllable { output.add("|") }
-  }
-
-  output
+// Writes the letter, then its tone's number if it has one, then a bar if it ends a syllable.
+pub fn shown_letter(letter: Letter) -> Text {
+  tone = if letter.tone is some(written) { "{written.number}" } else { "" }
+  "{Char(letter.ascii)}{tone}" + if letter.ends_syllable { "|" } else { "" }
 }
 
+fn letters_in(text: Str) -> Text { parse(text).map(shown_letter).join("") }
+
 test "every kind of apostrophe ends a syllable" {
-  expect shown("xian") == "xian"
-  expect shown(each("xi'an", "xi’an", "xi‘an", "xiʼan", "xi an", "xi-an", "'xi''an")) == "xi|an"
-  expect shown("xi'") == "xi|"
+  expect letters_in("xian") == "xian"
+  expect letters_in(each("xi'an", "xi’an", "xi‘an", "xiʼan", "xi an", "xi-an", "'xi''an"))
+    == "xi|an"
+  expect letters_in("xi'") == "xi|"
 }
 
 test "a digit gives a tone and ends a syllable, and a mark only gives a tone" {
-  expect shown("ni3hao3") == "ni3|hao3|"
-  expect shown("nǐhǎo") == "ni3ha3o"
-  expect shown("māmámǎmà") == "ma1ma2ma3ma4"
-  expect shown(each("ma5", "ma0")) == "ma5|"
-  expect shown("mǎ3") == "ma3|"
+  expect letters_in("ni3hao3") == "ni3|hao3|"
+  expect letters_in("nǐhǎo") == "ni3ha3o"
+  expect letters_in("māmámǎmà") == "ma1ma2ma3ma4"
+  expect letters_in(each("ma5", "ma0")) == "ma5|"
+  expect letters_in("mǎ3") == "ma3|"
 }
 
 test "capitals, wide letters and separate accents are the same letters" {
-  expect shown(each("NǏ", "ｎǐ", "ni\u{30c}")) == "ni3"
-  expect shown("ｘｉ＇ａｎ１") == "xi|an1|"
+  expect letters_in(each("NǏ", "ｎǐ", "ni\u{30c}")) == "ni3"
+  expect letters_in("ｘｉ＇ａｎ１") == "xi|an1|"
 }
 
 test "ü can be written in three ways" {
-  expect shown(each("nü3", "nv3", "nu:3", "nǚ'")) == "nv3|"
-  expect shown("nu") == "nu"
-  expect shown(each("qu", "qü", "qv")) == "qu"
+  expect letters_in(each("nü3", "nv3", "nu:3", "nǚ'")) == "nv3|"
+  expect letters_in("nu") == "nu"
+  expect letters_in(each("qu", "qü", "qv")) == "qu"
 }
 
 test "plain text has just the letters, with v for ü" {

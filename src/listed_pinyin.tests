@@ -1,51 +1,50 @@
+import ./samples { with_digits }
 import ./syllables { with_marks }
 
-fn numbered(text: Str) -> Text {
-  parse_reading(text).map(each => "{each.spelling.utf8_lossy()}{each.tone.number}").join(" ")
-}
+fn read_as(text: Str) -> Text { with_digits(parse_reading(text)) }
 
 fn syllable_of(spelling: [u8], tone: Tone) -> Syllable {
   Syllable.of(spelling, tone) else panic("it's in the list")
 }
 
 test "a reading can have marks or digits, with or without spaces" {
-  expect numbered(each("nǐ hǎo", "nǐhǎo", "ni3 hao3", "ni3hao3", "Nǐ hao3")) == "ni3 hao3"
-  expect numbered("Nèiluóbì") == "nei4 luo2 bi4"
-  expect numbered("nǚ'ér") == "nv3 er2"
+  expect read_as(each("nǐ hǎo", "nǐhǎo", "ni3 hao3", "ni3hao3", "Nǐ hao3")) == "ni3 hao3"
+  expect read_as("Nèiluóbì") == "nei4 luo2 bi4"
+  expect read_as("nǚ'ér") == "nv3 er2"
 }
 
 test "a syllable with no tone is neutral, unless a longer word has no tones at all" {
-  expect numbered("xièxie") == "xie4 xie5"
-  expect numbered("ma") == "ma5"
-  expect numbered("de5 ma5") == "de5 ma5"
+  expect read_as("xièxie") == "xie4 xie5"
+  expect read_as("ma") == "ma5"
+  expect read_as("de5 ma5") == "de5 ma5"
   expect parse_reading("ni hao") fails BadReading.no_tones
 }
 
 test "run-together pinyin is divided by the apostrophe rule" {
-  expect numbered("xiān") == "xian1"
-  expect numbered("Xī'ān") == "xi1 an1"
-  expect numbered("fāngàn") == "fan1 gan4"
-  expect numbered("fāng'àn") == "fang1 an4"
-  expect numbered("Kěnníyà") == "ken3 ni2 ya4"
-  expect numbered("kěnéng") == "ke3 neng2"
-  expect numbered("gèrén") == "ge4 ren2"
+  expect read_as("xiān") == "xian1"
+  expect read_as("Xī'ān") == "xi1 an1"
+  expect read_as("fāngàn") == "fan1 gan4"
+  expect read_as("fāng'àn") == "fang1 an4"
+  expect read_as("Kěnníyà") == "ken3 ni2 ya4"
+  expect read_as("kěnéng") == "ke3 neng2"
+  expect read_as("gèrén") == "ge4 ren2"
 }
 
 test "a missing apostrophe is forgiven where there's no other way to divide" {
-  expect numbered("kěài") == "ke3 ai4"
-  expect numbered(each("xīān", "xīān'", "xīān ")) == "xi1 an1"
-  expect numbered("hǎò") == "ha3 o4"  // Two marks are never one syllable.
-  expect numbered("xǐài") == "xi3 ai4"
-  expect numbered(each("jīè", "jīè ")) == "ji1 e4"
+  expect read_as("kěài") == "ke3 ai4"
+  expect read_as(each("xīān", "xīān'", "xīān ")) == "xi1 an1"
+  expect read_as("hǎò") == "ha3 o4"  // Two marks are never one syllable.
+  expect read_as("xǐài") == "xi3 ai4"
+  expect read_as(each("jīè", "jīè ")) == "ji1 e4"
 }
 
 test "a syllable can have both its mark and its digit" {
-  expect numbered("hǎo3") == "hao3"
-  expect numbered("èr4") == "er4"
-  expect numbered("zhōng1wén2") == "zhong1 wen2"
-  expect numbered("xīan1") == "xian1"
-  expect numbered(each("xī'an1", "xīān1")) == "xi1 an1"
-  expect numbered("kěai4") == "ke3 ai4"
+  expect read_as("hǎo3") == "hao3"
+  expect read_as("èr4") == "er4"
+  expect read_as("zhōng1wén2") == "zhong1 wen2"
+  expect read_as("xīan1") == "xian1"
+  expect read_as(each("xī'an1", "xīān1")) == "xi1 an1"
+  expect read_as("kěai4") == "ke3 ai4"
 }
 
 test "a syllable's mark and its digit have to agree" {
@@ -53,23 +52,23 @@ test "a syllable's mark and its digit have to agree" {
 }
 
 test "the r of 儿 and an interjection are syllables" {
-  expect numbered("nǎr") == "na3 r5"
-  expect numbered("yìdiǎnr") == "yi4 dian3 r5"
-  expect numbered("gērmen") == "ge1 r5 men5"
-  expect numbered("èr") == "er4"
-  expect numbered("ǹg") == "ng4"
+  expect read_as("nǎr") == "na3 r5"
+  expect read_as("yìdiǎnr") == "yi4 dian3 r5"
+  expect read_as("gērmen") == "ge1 r5 men5"
+  expect read_as("èr") == "er4"
+  expect read_as("ǹg") == "ng4"
 }
 
 test "a tone after the r of 儿 is that of the syllable before" {
-  expect numbered(each("nar3", "nǎr3", "na3r", "na3 r5", "nǎr", "nař")) == "na3 r5"
-  expect numbered("yi4dianr3") == "yi4 dian3 r5"
-  expect numbered("ger1men") == "ge1 r5 men5"
-  expect numbered("er4") == "er4"
+  expect read_as(each("nar3", "nǎr3", "na3r", "na3 r5", "nǎr", "nař")) == "na3 r5"
+  expect read_as("yi4dianr3") == "yi4 dian3 r5"
+  expect read_as("ger1men") == "ge1 r5 men5"
+  expect read_as("er4") == "er4"
 }
 
 test "a 5 or 0 after the r of 儿 is its own tone" {
-  expect numbered(each("nǎr5", "nǎr0", "na3r5")) == "na3 r5"
-  expect numbered(each("nar5", "nar0")) == "na5 r5"
+  expect read_as(each("nǎr5", "nǎr0", "na3r5")) == "na3 r5"
+  expect read_as(each("nar5", "nar0")) == "na5 r5"
 }
 
 test "a tone after the r of 儿 is refused unless the syllable before can take it" {
@@ -130,7 +129,7 @@ fn expect_as_meant(word: [Written]) {
     if written.has_r { meant.add(" r5") }
   }
 
-  expect (text, numbered(text)) == (text, meant)
+  expect (text, read_as(text)) == (text, meant)
 }
 
 test "a word gets the reading that was meant, by marks, digits or both" (word: WrittenWord) {

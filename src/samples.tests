@@ -1,5 +1,5 @@
 // Helpers that several modules' tests share.
-import ./syllables
+import ./syllables { Syllable }
 import ./word_list
 import ./words { Entry }
 
@@ -13,6 +13,11 @@ pub fn entries_of(rows: [Str]) -> List<Entry> {
 
 pub fn row_of(entry: Entry) -> Text {
   "{entry.word()},{syllables.with_marks(entry.reading)},{entry.lesson}"
+}
+
+// Writes a reading as in "na3 r5".
+pub fn with_digits(reading: [Syllable]) -> Text {
+  reading.map(each => "{each.spelling.utf8_lossy()}{each.tone.number}").join(" ")
 }
 
 // The advice for a row that has fewer cells than its header.
@@ -32,8 +37,9 @@ pub fn Word.characters(self) -> Text {
   @parts.map(part => ["一", "好", "𠮷"][part.glyph] + if part.has_r { "儿" } else { "" }).join("")
 }
 
-pub fn Word.pinyin(self) -> Text {
-  @parts.map(part => "{part.sound.name}{part.pitch}" + if part.has_r { "r5" } else { "" }).join(" ")
+pub fn Word.pinyin(self, before_r: Str = "") -> Text {
+  r = "{before_r}r5"
+  @parts.map(part => "{part.sound.name}{part.pitch}" + if part.has_r { r } else { "" }).join(" ")
 }
 
 pub fn entries_from(generated: [Word]) -> List<Entry> {

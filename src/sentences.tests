@@ -1,11 +1,9 @@
-// Writes each letter, then its tone's number, a bar if it ends a syllable, and its punctuation.
-fn shown(text: Str) -> Text {
+// Writes each letter as letters.tests does, and then its punctuation.
+fn sentence_in(text: Str) -> Text {
   sentence = parse(text)
   var output = ""
   for at, letter in sentence.letters {
-    output.push_char(Char(letter.ascii))
-    if letter.tone is some(tone) { output.add("{tone.number}") }
-    if letter.ends_syllable { output.add("|") }
+    output.add(letters.shown_letter(letter))
     if sentence.punctuation[at] is some(mark) { output.push_char(mark) }
   }
 
@@ -13,9 +11,9 @@ fn shown(text: Str) -> Text {
 }
 
 test "punctuation is a break, and is kept in its Chinese form" {
-  expect shown(each("a,b.c?d!", "a，b。c？d！", "Ａ , B．c ?d!")) == "a|，b|。c|？d|！"
-  expect shown("Nǐ hǎo, nu:3? ' ") == "ni3|ha3o|，nv3|？"
-  expect shown("a!xi'an") == "a|！xi|an"
+  expect sentence_in(each("a,b.c?d!", "a，b。c？d！", "Ａ , B．c ?d!")) == "a|，b|。c|？d|！"
+  expect sentence_in("Nǐ hǎo, nu:3? ' ") == "ni3|ha3o|，nv3|？"
+  expect sentence_in("a!xi'an") == "a|！xi|an"
 }
 
 test "punctuation needs a letter since the start, and since the last punctuation" {

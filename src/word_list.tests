@@ -1,4 +1,4 @@
-import ./samples { Word, mend_short_row, row_of }
+import ./samples { Word, mend_short_row, row_of, with_digits }
 
 fn rows_in(text: Str) -> List<Text> {
   var entries = List<Entry>()
@@ -136,7 +136,7 @@ test "each row that isn't blank is added as it's written, or else reported" (
   for index, row in rows {
     text.add(format.line(row.cells(), row is :bad(_, :cut_short)))
     match row {
-      :good(word) => good.push((word.characters(), word.pinyin().replace(" ", ""), word.lesson))
+      :good(word) => good.push((word.characters(), word.pinyin(before_r: " "), word.lesson))
       :bad(_, _) => bad_lines.push(index + 2)
       :blank => {}
     }
@@ -146,10 +146,6 @@ test "each row that isn't blank is added as it's written, or else reported" (
   expect read_into(edit entries, text).map(mistake => mistake.line) == bad_lines
   expect entries.map(entry => (entry.word(), with_digits(entry.reading), Int(entry.lesson))) == good
   expect entries.map(entry => Int(entry.position)) == List.filled_by(good.size, at => at)
-}
-
-fn with_digits(reading: [Syllable]) -> Text {
-  reading.map(each => "{each.spelling.utf8_lossy()}{each.tone.number}").join("")
 }
 
 // Slipped rows, which have more or fewer cells than their header.
