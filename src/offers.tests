@@ -40,6 +40,17 @@ test "a focus never puts initials before a complete spelling" {
   expect words_offered(rows[..3], "xian", 2, 2) == "先 喜爱你 下年"
 }
 
+// What's compared of an offer.
+data Summary { initials: Int, lesson: Int, position: Int }
+
+fn summaries_of(offers: [Offer]) -> List<Summary> {
+  offers.map(offer => Summary {
+    initials: offer.initials,
+    lesson: offer.entry.lesson,
+    position: offer.entry.position,
+  })
+}
+
 // The model tries every way to cut the typed text, and shares no code with the program.
 
 // Returns all that can be typed after a part's spelling or its initial.
@@ -85,26 +96,27 @@ fn model_divisions(typed: Str, parts: [samples.Part]) -> List<Int> {
   counts
 }
 
-// Returns each offer's initials, lesson and position, in order.
-fn model(listed: [Word], typed: Str, lesson: Int) -> List<(Int, Int, Int)> {
-  var found = List<(Int, Int, Int)>()
+// Returns the offers in order.
+fn model(listed: [Word], typed: Str, lesson: Int) -> List<Summary> {
+  var found = List<Summary>()
   for position, word in listed {
     is_repeat = listed[..position].any(
       other => other.parts == word.parts and other.lesson <= word.lesson
     ) or listed.any(other => other.parts == word.parts and other.lesson < word.lesson)
     if is_repeat or word.lesson > lesson { continue }
     if model_divisions(typed, word.parts).min() is some(initials) {
-      found.push((initials, word.lesson, position))
+      found.push(Summary { initials, lesson: word.lesson, position })
     }
   }
 
-  found.sorted()
+  found.sorted_by(offer => (offer.initials, offer.lesson, offer.position))
 }
 
 // Moves the words of one lesson to the top, and then the complete spellings, which always lead.
-fn model_focused(found: [(Int, Int, Int)], focus: Int) -> List<(Int, Int, Int)> {
-  moved = found.filter(offer => offer.1 == focus) + found.filter(offer => offer.1 != focus)
-  moved.filter(offer => offer.0 == 0) + moved.filter(offer => offer.0 > 0)
+fn model_focused(found: [Summary], focus: Int) -> List<Summary> {
+  moved =
+    found.filter(offer => offer.lesson == focus) + found.filter(offer => offer.lesson != focus)
+  moved.filter(offer => offer.initials == 0) + moved.filter(offer => offer.initials > 0)
 }
 
 type Ending = nothing | apostrophe | right_tone | any_tone(Pitch)
@@ -132,31 +144,27 @@ fn type_badly(word: Word, habits: [Typing; 3]) -> Text {
   typed
 }
 
-test "lookups agree with a model" (listed: List<Word>, habits: [Typing; 3], lesson: Week) {
-  entries = entries_from(listed)
-  for word in listed.first_items(8) {
-    typed = type_badly(word, habits)
-    offers = offered(entries, typed, u32(lesson))
-    expect offers.map(offer => (offer.initials, Int(offer.entry.lesson), Int(offer.entry.position)))
-      == model(listed, typed, lesson)
-    expect offers.all(offer => offer.entry == entries[offer.entry.position])
-  }
-}
-
-test "lookups with a focus agree with the model" (
+test "lookups agree with a model, with any focus or none" (
   listed: List<Word>,
   habits: [Typing; 3],
   lesson: Week,
 ) {
-  file = encoder.encode(words.without_repeats(entries_from(listed)))
+  entries = entries_from(listed)
+  file = encoder.encode(words.without_repeats(entries))
+  focuses: [Lesson?; 6] = [none, 0, 1, 2, 3, 4]
   for word in listed.first_items(8) {
     typed = type_badly(word, habits)
     unfocused = model(listed, typed, lesson)
-    for focus in 0..=4 {
-      offers = look_up(dictionary.open(file), letters.parse(typed), u32(lesson), u32(focus))
-      expect offers.map(
-        offer => (offer.initials, Int(offer.entry.lesson), Int(offer.entry.position))
-      ) == model_focused(unfocused, focus)
+    for focus in focuses {
+      offers = look_up(dictionary.open(file), letters.parse(typed), u32(lesson), focus)
+      expected = if focus is some(practised) {
+        model_focused(unfocused, practised)
+      } else {
+        unfocused
+      }
+
+      expect summaries_of(offers) == expected
+      expect offers.all(offer => offer.entry == entries[offer.entry.position])
     }
   }
 }
@@ -176,9 +184,7 @@ fn expect_short_queries_agree(parts: [samples.Part], keys: [Str]) {
     queries = queries.flat_map(query => keys.map(key => query + key))
     for typed in queries {
       offers = look_up(opened, letters.parse(typed), 1, none)
-      expect offers.map(
-        offer => (offer.initials, Int(offer.entry.lesson), Int(offer.entry.position))
-      ) == model(listed, typed, 1)
+      expect summaries_of(offers) == model(listed, typed, 1)
     }
   }
 }
