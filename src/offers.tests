@@ -1,5 +1,5 @@
 import ./encoder
-import ./samples { Pitch, Week, Word, entries_from, entries_of }
+import ./samples { SampleTone, SampleLesson, Word, entries_from, entries_of }
 
 fn offered(entries: [Entry], typed: Str, lesson: Lesson, focus: Lesson? = none) -> List<Offer> {
   file = encoder.encode(words.without_repeats(entries))
@@ -55,18 +55,18 @@ fn summaries_of(offers: [Offer]) -> List<Summary> {
 
 // Returns all that can be typed after a part's spelling or its initial.
 fn model_endings(part: samples.Part) -> List<Text> {
-  plain: List<Text> = ["", "'", "{part.pitch}"]
+  plain: List<Text> = ["", "'", "{part.tone}"]
   if not part.has_r { return plain }
 
   var endings = plain.flat_map(ending => ["r", "r'", "r5"].map(r => ending + r))
-  endings.push("r{part.pitch}")
-  if part.pitch != 5 { endings.push("r{samples.mark_of(part.pitch)}") }
+  endings.push("r{part.tone}")
+  if part.tone != 5 { endings.push("r{samples.mark_of(part.tone)}") }
   endings
 }
 
-// Returns what follows these letters, if the text begins with them. One may have the pitch's mark.
-fn model_rest(typed: Str, form: Str, pitch: Pitch) -> Str? {
-  mark = samples.mark_of(pitch)
+// Returns what follows these letters, if the text begins with them. One may have the tone's mark.
+fn model_rest(typed: Str, form: Str, tone: SampleTone) -> Str? {
+  mark = samples.mark_of(tone)
   for at in 1..=form.size {
     if not typed.starts_with(form[..at]) { return none }
     if typed[at..].strip_prefix(mark) is some(rest) { return rest.strip_prefix(form[at..]) }
@@ -78,14 +78,14 @@ fn model_rest(typed: Str, form: Str, pitch: Pitch) -> Str? {
 // Returns the number of initials in each way that the text can be typed for these parts.
 fn model_divisions(typed: Str, parts: [samples.Part]) -> List<Int> {
   part = parts.first() else return if typed.is_empty() { [0] } else { [] }
-  full = part.sound.name
+  full = part.spelling.name
   var forms: List<(Text, Int)> = [(full, 0)]
   if full.size > 1 { forms.push((full[..1], 1)) }
   if full.starts_with("zh") { forms.push(("zh", 1)) }
 
   var counts = List<Int>()
   for (form, cost) in forms {
-    after = model_rest(typed, form, part.pitch) else continue
+    after = model_rest(typed, form, part.tone) else continue
     for ending in model_endings(part) {
       if after.strip_prefix(ending) is some(rest) {
         counts.extend(model_divisions(rest, parts[1..]).map(count => count + cost))
@@ -119,15 +119,15 @@ fn model_focused(found: [Summary], focus: Int) -> List<Summary> {
   moved.filter(offer => offer.initials == 0) + moved.filter(offer => offer.initials > 0)
 }
 
-type Ending = nothing | apostrophe | right_tone | any_tone(Pitch)
+type Ending = nothing | apostrophe | right_tone | any_tone(SampleTone)
 type Typing { size: u8, ending: Ending, after_r: Ending }
 
 fn Ending.typed_for(self, part: samples.Part) -> Text {
   match self {
     :nothing => ""
     :apostrophe => "'"
-    :right_tone => "{part.pitch}"
-    :any_tone(pitch) => "{pitch}"
+    :right_tone => "{part.tone}"
+    :any_tone(tone) => "{tone}"
   }
 }
 
@@ -136,7 +136,7 @@ fn type_badly(word: Word, habits: [Typing; 3]) -> Text {
   var typed = ""
   for at, part in word.parts {
     size = Int(habits[at].size) % 4
-    typed.add(if size == 0 { part.sound.name } else { part.sound.name.first_bytes(size) })
+    typed.add(if size == 0 { part.spelling.name } else { part.spelling.name.first_bytes(size) })
     typed.add(habits[at].ending.typed_for(part))
     if part.has_r { typed.add("r{habits[at].after_r.typed_for(part)}") }
   }
@@ -147,7 +147,7 @@ fn type_badly(word: Word, habits: [Typing; 3]) -> Text {
 test "lookups agree with a model, with any focus or none" (
   listed: List<Word>,
   habits: [Typing; 3],
-  lesson: Week,
+  lesson: SampleLesson,
 ) {
   entries = entries_from(listed)
   file = encoder.encode(words.without_repeats(entries))
@@ -189,16 +189,16 @@ fn expect_short_queries_agree(parts: [samples.Part], keys: [Str]) {
   }
 }
 
-test "every short query agrees with the model, on every word of two sounds" {
-  parts = samples.Sound.all.map(sound => samples.Part { glyph: 0, sound, pitch: 3 })
+test "every short query agrees with the model, on every word of two syllables" {
+  parts = samples.SampleSpelling.all.map(spelling => samples.Part { glyph: 0, spelling, tone: 3 })
   expect_short_queries_agree(parts, ["a", "n", "z", "h", "xi", "n'", "a3"])
 }
 
 test "every short query with an r agrees with the model, whichever r it is" {
   var parts = List<samples.Part>()
-  for sound in [samples.Sound.e, :er, :ru] {
-    for pitch in 3..=4 {
-      for has_r in [false, true] { parts.push(samples.Part { glyph: 0, sound, pitch, has_r }) }
+  for spelling in [samples.SampleSpelling.e, :er, :ru] {
+    for tone in 3..=4 {
+      for has_r in [false, true] { parts.push(samples.Part { glyph: 0, spelling, tone, has_r }) }
     }
   }
 
@@ -207,9 +207,9 @@ test "every short query with an r agrees with the model, whichever r it is" {
 
 test "every short query with marks agrees with the model, whichever letters have them" {
   var parts = List<samples.Part>()
-  for sound in [samples.Sound.a, :an, :n, :na, :xi, :xian, :zha] {
+  for spelling in [samples.SampleSpelling.a, :an, :n, :na, :xi, :xian, :zha] {
     for has_r in [false, true] {
-      parts.push(samples.Part { glyph: 0, sound, pitch: 3, has_r })
+      parts.push(samples.Part { glyph: 0, spelling, tone: 3, has_r })
     }
   }
 

@@ -1,4 +1,4 @@
-import ./samples { Week, Word, entries_from, entries_of }
+import ./samples { SampleLesson, Word, entries_from, entries_of }
 
 test "ranks of two digits line up, and any initial makes a match one by initials" {
   entry = entries_of(["你好,nǐ hǎo,1"])[0]
@@ -14,12 +14,12 @@ test "ranks of two digits line up, and any initial makes a match one by initials
 // The model goes through the lessons one at a time, and sorts nothing. Each row is its cells.
 fn model_readings(entries: [words.Entry], character: Char, lesson: Int) -> List<List<Text>> {
   var rows = List<List<Text>>()
-  for week in 0..=lesson {
-    for entry in entries.filter(each => each.lesson == week) {
+  for taught in 0..=lesson {
+    for entry in entries.filter(each => each.lesson == taught) {
       for at, each in entry.characters {
         if each != character { continue }
         marked = syllables.with_marks([entry.reading[at]])
-        if not rows.any(row => row[0] == marked) { rows.push([marked, "lesson", "{week}"]) }
+        if not rows.any(row => row[0] == marked) { rows.push([marked, "lesson", "{taught}"]) }
         edit row = rows.first_where(row => row[0] == marked) else panic("it was just added")
         row.push_unique(entry.word())
       }
@@ -29,7 +29,10 @@ fn model_readings(entries: [words.Entry], character: Char, lesson: Int) -> List<
   rows
 }
 
-test "a character's printed readings agree with a model" (listed: List<Word>, lesson: Week) {
+test "a character's printed readings agree with a model" (
+  listed: List<Word>,
+  lesson: SampleLesson,
+) {
   entries = entries_from(listed)
   for character in ['好', '儿'] {
     printed = of_readings(readings.uses_of(character, entries.reversed(), u32(lesson)))

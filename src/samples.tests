@@ -23,15 +23,15 @@ pub fn with_digits(reading: [Syllable]) -> Text {
 // The advice for a row that has fewer cells than its header.
 pub const mend_short_row = "give it a cell for each column, even an empty one"
 
-// Generated words use a few syllables that overlap in awkward ways, and a few characters. A part
-// is one of them, which the r of 儿 may follow.
-pub type Sound = a | an | n | na | nan | xi | xian | za | zha | ha | e | er | ru
-pub type Pitch = Int where 3 <= it <= 5
+// Generated words use a few spellings that overlap in awkward ways, and a few tones, characters and
+// lessons. A part is one character with its syllable, which the r of 儿 may follow.
+pub type SampleSpelling = a | an | n | na | nan | xi | xian | za | zha | ha | e | er | ru
+pub type SampleTone = Int where 3 <= it <= 5
 pub type Glyph = Int where 0 <= it <= 2
-pub data Part { glyph: Glyph, sound: Sound, pitch: Pitch, has_r: Bool = false }
+pub data Part { glyph: Glyph, spelling: SampleSpelling, tone: SampleTone, has_r: Bool = false }
 pub type Parts = List<Part> where 1 <= it.size <= 3
-pub type Week = Int where 0 <= it <= 3
-pub data Word { parts: Parts, lesson: Week }
+pub type SampleLesson = Int where 0 <= it <= 3
+pub data Word { parts: Parts, lesson: SampleLesson }
 
 pub fn Word.characters(self) -> Text {
   @parts.map(part => ["一", "好", "𠮷"][part.glyph] + if part.has_r { "儿" } else { "" }).join("")
@@ -39,7 +39,7 @@ pub fn Word.characters(self) -> Text {
 
 pub fn Word.pinyin(self, before_r: Str = "") -> Text {
   r = "{before_r}r5"
-  @parts.map(part => "{part.sound.name}{part.pitch}" + if part.has_r { r } else { "" }).join(" ")
+  @parts.map(part => "{part.spelling.name}{part.tone}" + if part.has_r { r } else { "" }).join(" ")
 }
 
 pub fn entries_from(generated: [Word]) -> List<Entry> {
@@ -48,6 +48,6 @@ pub fn entries_from(generated: [Word]) -> List<Entry> {
 }
 
 // The combining accent for a generated tone. The neutral tone has none.
-pub fn mark_of(pitch: Int?) -> Str {
-  if pitch == 3 { "\u{30c}" } else if pitch == 4 { "\u{300}" } else { "" }
+pub fn mark_of(tone: Int?) -> Str {
+  if tone == 3 { "\u{30c}" } else if tone == 4 { "\u{300}" } else { "" }
 }

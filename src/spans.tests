@@ -29,9 +29,12 @@ test "the r of 儿 can carry the tone of the word before it" {
   expect shown(rows, "n'r3", Place { at: 1, lends_tone: true }) == []
 }
 
-test "a word takes just the letters that a lookup would give it" (word: Word, tail: samples.Sound) {
+test "a word takes just the letters that a lookup would give it" (
+  word: Word,
+  tail: samples.SampleSpelling,
+) {
   learned = entries_from([word])
-  text = word.parts.map(part => part.sound.name + if part.has_r { "r" } else { "" }).join("")
+  text = word.parts.map(part => part.spelling.name + if part.has_r { "r" } else { "" }).join("")
   for typed in [text + tail.name, text.replace("an", "a"), text.replace("a", "") + "n"] {
     sentence = sentences.parse(typed)
     found = starting_at(sentence, learned, Place { at: 0 })
