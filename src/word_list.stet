@@ -24,6 +24,7 @@ pub fn read_into(edit entries: List<Entry>, text: Str) -> List<Mistake> {
     parse_row never failed and entries.size == old entries.size + parse_row.calls.size
   }
 
+  claim if result.is_empty() { check_cell_count never failed and check_quotes never failed }
   claim every parse_row returned entry { entries.has(entry) }
 
   // No row is tried, and so none is built, unless it has as many cells as its header.
