@@ -63,6 +63,13 @@ fn ranked_row(
   lesson: Lesson,
   initials: Int,
 ) -> List<Text> {
+  claim result.size == 5
+    and result[0].to_int() == rank
+    and result[1] == text
+    and result[2] == syllables.with_marks(reading)
+    and result[3] == "lesson {lesson}"
+    and result[4] == if initials == 0 { "complete" } else { "initials" }
+
   label = if initials == 0 { "complete" } else { "initials" }
   ["{rank}", text, syllables.with_marks(reading), "lesson {lesson}", label]
 }
